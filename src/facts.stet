@@ -1,0 +1,39 @@
+// What can be measured on a plan.
+import ./plan { Axis, Plan, Rect, Span }
+
+// A real plan's positions are in ticks, so that a wall can stand at a half or a third of a metre.
+pub const ticks_per_metre = 6
+
+// A length is the distance between two walls, so all the rooms between those walls share it.
+pub type Quantity = length(Axis, Span) | area(Rect)
+
+// A whole number of metres or square metres.
+pub type Value = Int where it >= 1
+
+pub data Fact { quantity: Quantity, value: Value }
+
+pub fn side_of(block: Rect, axis: Axis) -> Quantity { :length(axis, block.side(axis)) }
+
+// Divides, or returns none if that would leave a fraction.
+pub fn whole_quotient(dividend: Int, divisor: Value) -> Value? {
+  if dividend % divisor == 0 { Value.of(dividend / divisor) } else { none }
+}
+
+// Returns none if the quantity isn't a whole number on this plan.
+pub fn measure(real: Plan, quantity: Quantity) -> Fact? {
+  value = try match quantity {
+    :length(axis, span) =>
+      whole_quotient(real.walls(axis)[span.to] - real.walls(axis)[span.from], ticks_per_metre)
+    :area(block) => whole_quotient(real.place(block).area(), ticks_per_metre * ticks_per_metre)
+  }
+
+  Fact { quantity, value }
+}
+
+test "a room of 3.5 m by 4 m has a depth and an area, but no whole width" {
+  real = Plan([plan.rect(0, 0, 21, 24)])
+  room = real.rooms[0]
+  expect measure(real, side_of(room, :across)) is none
+  expect measure(real, side_of(room, :down))?.value == 4
+  expect measure(real, :area(room))?.value == 14
+}
