@@ -19,6 +19,12 @@ pub fn whole_quotient(dividend: Int, divisor: Value) -> Value? {
   if dividend % divisor == 0 { Value.of(dividend / divisor) } else { none }
 }
 
+// Returns a : b in its lowest terms.
+pub fn ratio(a: Fact, b: Fact) -> (Int, Int) {
+  common = a.value.gcd(b.value)
+  (a.value / common, b.value / common)
+}
+
 // Returns none if the quantity isn't a whole number on this plan.
 pub fn measure(real: Plan, quantity: Quantity) -> Fact? {
   value = try match quantity {
