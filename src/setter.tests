@@ -1,0 +1,30 @@
+import ./house
+
+fn sample(grade: Grade, seed: Int) -> (Plan, Puzzle) {
+  var rng = random.new(seed)
+  loop {
+    real = house.divide(grade.room_count, edit rng)
+    if set(real, grade, edit rng) is some(made) { return (real, made) }
+  }
+}
+
+test "every clue and step agrees with the real house" {
+  (real, made) = sample(each(Grade.all), each(0..10))
+  for fact in made.clues + made.steps.map(step => step.found) {
+    expect facts.measure(real, fact.quantity) == fact
+  }
+
+  expect made.answer().quantity is :area(room) and real.rooms.has(room)
+  expect not made.clues.has(made.answer())
+}
+
+test "no clue can be spared, and solving afresh finds no shorter chain" {
+  (real, made) = sample(each(Grade.all), each(10..20))
+  search = Solver(real.rooms)
+  unknown = made.answer().quantity
+  for spared in made.clues {
+    expect search.solve(made.clues.filter(clue => clue != spared), unknown) is none
+  }
+
+  expect search.solve(made.clues, unknown) is some(steps) and steps.size >= made.steps.size
+}
