@@ -25,15 +25,18 @@ pub fn ratio(a: Fact, b: Fact) -> (Int, Int) {
   (a.value / common, b.value / common)
 }
 
+// Measures a quantity in the plan's own units, which are ticks or pixels.
+pub fn size_on(floor: Plan, quantity: Quantity) -> Int {
+  match quantity {
+    :length(axis, span) => floor.walls(axis)[span.to] - floor.walls(axis)[span.from]
+    :area(block) => floor.place(block).area()
+  }
+}
+
 // Returns none if the quantity isn't a whole number on this plan.
 pub fn measure(real: Plan, quantity: Quantity) -> Fact? {
-  value = try match quantity {
-    :length(axis, span) =>
-      whole_quotient(real.walls(axis)[span.to] - real.walls(axis)[span.from], ticks_per_metre)
-    :area(block) => whole_quotient(real.place(block).area(), ticks_per_metre * ticks_per_metre)
-  }
-
-  Fact { quantity, value }
+  unit = if quantity is :area(_) { ticks_per_metre * ticks_per_metre } else { ticks_per_metre }
+  Fact { quantity, value: try whole_quotient(size_on(real, quantity), unit) }
 }
 
 test "a room of 3.5 m by 4 m has a depth and an area, but no whole width" {
