@@ -1,0 +1,63 @@
+// Makes a whole riddle from a seed: sets many puzzles, and keeps the most interesting.
+import random { Rng }
+import ./chain { Rule, Step }
+import ./distortion
+import ./house
+import ./plan { Plan, Rect }
+import ./puzzle { Grade, Puzzle }
+import ./setter
+
+const drafts_to_compare = 60
+
+// From the smallest kind of room to the largest.
+const room_names: List<Text> = [
+  "Pantry", "Larder", "Porch", "Laundry", "Snug", "Den", "Office", "Nursery", "Study",
+  "Bedroom", "Kitchen", "Parlour", "Studio", "Lounge", "Library", "Hall", "Gallery", "Ballroom",
+]
+
+// The real plan is left out, so that nothing which is printed can give it away.
+pub data Riddle { seed: u64, puzzle: Puzzle, drawn: Plan, names: List<Text> }
+
+pub fn make(grade: Grade, seed: u64, draft_count: Size = drafts_to_compare) -> Riddle {
+  require draft_count >= 1
+  claim result.puzzle.grade == grade
+
+  var rng = random.stream(seed, Int(grade))
+  loop {
+    (real, best) = best_draft(grade, draft_count, edit rng)
+    drawn = distortion.distort(real, best.clues, best.answer(), edit rng) else continue
+    return Riddle { seed, puzzle: best, names: name_rooms(drawn, edit rng), drawn }
+  }
+}
+
+fn best_draft(grade: Grade, draft_count: Size, edit rng: Rng) -> (Plan, Puzzle) {
+  var drafts = List<(Plan, Puzzle)>()
+  while drafts.size < draft_count {
+    real = house.divide(grade.room_count, edit rng)
+    if setter.set(real, grade, edit rng) is some(draft) { drafts.push((real, draft)) }
+  }
+
+  drafts.max_by(((real, draft)) => interest(real.rooms, draft)) else panic("there's a draft")
+}
+
+// A good puzzle mixes the rules and needs every room. A dull one adds up room after room, works
+// with large numbers, or has an answer that's already printed on the plan.
+fn interest(rooms: [Rect], draft: Puzzle) -> Int {
+  rules = Rule.all.count(rule => draft.steps.any(step => step.rule == rule))
+  facts = draft.clues + draft.steps.map(step => step.found)
+  idle_rooms = rooms.count(room => not facts.any(fact => fact.quantity == :area(room)))
+  area_sums = draft.steps.count(step => step.rule is :add and step.found.quantity is :area(_))
+  large_numbers = facts.count(fact => fact.value > 100)
+  echoes = draft.clues.count(clue => clue.value == draft.answer().value)
+  2 * rules + draft.steps.size - 3 * idle_rooms - 2 * area_sums - large_numbers - 6 * echoes
+}
+
+// Names go by the drawn size, so that they suit the picture and tell nothing more than it does.
+fn name_rooms(drawn: Plan, edit rng: Rng) -> List<Text> {
+  chosen = rng.sample(List.filled_by(room_names.size, at => at), drawn.rooms.size).sorted()
+  by_size =
+    List.filled_by(drawn.rooms.size, at => at).sorted_by(at => drawn.place(drawn.rooms[at]).area())
+  var names = List.filled_by(drawn.rooms.size, _ => Text())
+  for rank, room in by_size { names[room] = room_names[chosen[rank]] }
+  names
+}

@@ -1,0 +1,17 @@
+test "a seed always makes the same riddle, and the next seed another" {
+  grade = each(Grade.all)
+  expect make(grade, 7, draft_count: 3) == make(grade, 7, draft_count: 3)
+  expect make(grade, 7, draft_count: 3).puzzle != make(grade, 8, draft_count: 3).puzzle
+}
+
+test "every room has a name of its own" {
+  grade = each(Grade.all)
+  made = make(grade, 1, draft_count: 1)
+  expect Set.of(made.names).size == grade.room_count
+  expect made.names.all(name => room_names.has(name))
+}
+
+test "the chosen puzzle mixes the rules" {
+  made = make(:medium, u64(each(0..5)))
+  expect Set.of(made.puzzle.steps.map(step => step.rule)).size >= 4
+}
