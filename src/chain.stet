@@ -14,6 +14,8 @@ pub type Rule =
 
 pub data Step { rule: Rule, inputs: List<Fact>, found: Fact }
 
+pub fn Step.facts(self) -> List<Fact> { @inputs + [@found] }
+
 // The walls that a quantity lies between. A length has none along the other axis.
 pub fn extent(quantity: Quantity, axis: Axis) -> Span? {
   match quantity {

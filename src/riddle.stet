@@ -18,6 +18,10 @@ const room_names: List<Text> = [
 // The real plan is left out, so that nothing which is printed can give it away.
 pub data Riddle { seed: u64, puzzle: Puzzle, drawn: Plan, names: List<Text> }
 
+pub fn Riddle.name_of(self, room: Rect) -> Text {
+  @names[@drawn.rooms.find(room) else panic("only rooms have names")]
+}
+
 pub fn make(grade: Grade, seed: u64, draft_count: Size = drafts_to_compare) -> Riddle {
   require draft_count >= 1
   claim result.puzzle.grade == grade

@@ -1,6 +1,9 @@
 // Short ways to write facts in tests. The arguments are wall numbers, and then the value.
 import ./facts { Fact, Value }
-import ./plan { Span, rect }
+import ./plan { Plan, Span, rect }
+import ./puzzle { Puzzle }
+import ./riddle { Riddle }
+import ./solver { Solver }
 
 pub fn width(from: Size, to: Size, value: Value) -> Fact {
   Fact { quantity: :length(:across, Span { from, to }), value }
@@ -12,4 +15,25 @@ pub fn depth(from: Size, to: Size, value: Value) -> Fact {
 
 pub fn area(left: Size, top: Size, right: Size, bottom: Size, value: Value) -> Fact {
   Fact { quantity: :area(rect(left, top, right, bottom)), value }
+}
+
+// The Den and the Hall are above the Study and the Porch, and the two walls between them are
+// offset.
+pub fn small_riddle() -> Riddle {
+  drawn = Plan([
+    rect(0, 0, 130, 100),
+    rect(130, 0, 400, 100),
+    rect(0, 100, 250, 220),
+    rect(250, 100, 400, 220),
+  ])
+  clues: List<Fact> = [
+    width(0, 1, 4),
+    depth(1, 2, 5),
+    area(0, 0, 1, 1, 14),
+    area(1, 0, 3, 1, 21),
+    area(0, 1, 2, 2, 35),
+  ]
+  steps = Solver(drawn.rooms).solve(clues, :area(drawn.rooms[3])) else panic("it can be solved")
+  puzzle = Puzzle.of(clues, steps) else panic("it takes four steps")
+  Riddle { seed: 1, puzzle, drawn, names: ["Den", "Hall", "Study", "Porch"] }
 }
