@@ -1,5 +1,5 @@
 // These tests run the real main on a simulated machine.
-import server/scenarios { CommandResult, run_command }
+import server/scenarios { CommandResult, read_file, run_command, write_file }
 
 fn with_tool(scene: fn()) { scenarios.run(main, autostart: false, scene) }
 
@@ -24,5 +24,23 @@ test "a wrong option is refused" with scenarios {
   with_tool(() => {
     outcome = run_command(arguments)
     expect outcome.exit_code == 2 and outcome.stdout == ""
+  })
+}
+
+test "it saves in the current folder, or makes the one that's named" with scenarios {
+  (option, folder) = each(("", ""), ("--out book/june", "book/june/"))
+  with_tool(() => {
+    expect run_command("-g easy -s 7 {option}").exit_code == 0
+    made = riddle.make(:easy, 7)
+    expect read_file("{folder}easy-7-plan.svg") == sheets.plan_sheet(made)
+  })
+}
+
+test "it says so if it can't save" with scenarios {
+  with_tool(() => {
+    write_file("book", "not a folder")
+    outcome = run_command("-g easy -o book")
+    expect outcome.exit_code == 1 and outcome.stdout == ""
+    expect outcome.stderr.starts_with("missing-room: \"book")
   })
 }

@@ -1,0 +1,39 @@
+import ./puzzle { Grade }
+
+// The words of each text element, in order.
+fn labels(sheet: Str) -> List<Text> {
+  sheet.lines().filter_map(line => "{try (try line.strip_suffix("</text>")).cut_last('>').1}")
+}
+
+fn measurements(sheet: Str) -> List<Text> {
+  labels(sheet).filter(
+    label => label.words().count() == 2 and (label.ends_with(" m") or label.ends_with(" m²"))
+  )
+}
+
+test "the plan shows the clues and one question mark, and no other measurement" {
+  made = riddle.make(each(Grade.all), u64(each(0..5)), draft_count: 1)
+  sheet = plan_sheet(made)
+  expect measurements(sheet).sorted()
+    == made.puzzle.clues.map(clue => wording.amount(clue)).sorted()
+  expect labels(sheet).count(label => label == "?") == 1
+}
+
+test "each room is drawn where the distortion put it, with its own name and area" {
+  made = riddle.make(each(Grade.all), 5, draft_count: 1)
+  for room in made.drawn.rooms {
+    at = made.drawn.place(room)
+    sheet = plan_sheet(made)
+    (_, rest) = sheet.cut_text(
+      "<rect x=\"{at.x.from}\" y=\"{at.y.from}\" width=\"{at.x.length()}\" height=\"{at.y.length()}\""
+    )
+    inside = labels((rest else panic("the room isn't drawn")).cut_text("<rect").0)
+    var expected: List<Text> = [made.name_of(room)]
+    for clue in made.puzzle.clues {
+      if clue.quantity == :area(room) { expected.push("{clue.value} m²") }
+    }
+
+    if made.puzzle.answer().quantity == :area(room) { expected.push("?") }
+    expect inside == expected
+  }
+}
