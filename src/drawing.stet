@@ -1,6 +1,8 @@
 // Draws the floor plan with its measurements.
 import markup
 import ./arrows { Arrow }
+import ./chain { Step }
+import ./facts { Quantity }
 import ./plan { Axis, Rect }
 import ./riddle { Riddle }
 import ./svg { Colour, Font, Point }
@@ -21,12 +23,24 @@ pub fn block(placed: Rect, fill: Colour?, border: Int) -> Html {
   svg.box(corner, Point { x: placed.x.length(), y: placed.y.length() }, fill, border)
 }
 
-pub fn floor_plan(made: Riddle) -> Figure {
-  lengths = arrows.arrange(made.drawn, made.puzzle.clues)
+// A step's number, in a disc.
+pub fn badge(centre: Point, step_index: Size) -> Html {
+  number = svg.text(centre, "{step_index + 1}", Font { size: 11, colour: :paper, is_bold: true })
+  Html.join([svg.disc(centre, 9, :found), number])
+}
+
+fn step_finding(steps: [Step], quantity: Quantity) -> Size? {
+  steps.find_where(step => step.found.quantity == quantity)
+}
+
+// Draws the clues, and fills in the lengths and room areas that `steps` find.
+pub fn floor_plan(made: Riddle, steps: [Step]) -> Figure {
+  given = arrows.arrange(made.drawn, made.puzzle.clues)
+  lengths = arrows.arrange(made.drawn, steps.map(step => step.found), given)
   house = made.drawn.place(made.drawn.outline())
-  var parts = made.drawn.rooms.map(room => labelled_room(made, room, lengths))
+  var parts = made.drawn.rooms.map(room => labelled_room(made, room, lengths, steps))
   parts.push(block(house, none, 5))
-  for arrow in lengths { parts.push(labelled_arrow(arrow)) }
+  for arrow in lengths { parts.push(labelled_arrow(arrow, steps)) }
 
   var corners: List<Point> = [Point { x: 0, y: 0 }, Point { x: house.x.to, y: house.y.to }]
   for arrow in lengths { corners.push(point(arrow.axis, arrow.label.to, arrow.level)) }
@@ -45,12 +59,12 @@ fn framed(content: Html, corners: [Point]) -> Figure {
   Figure { size, content: svg.moved(origin, content) }
 }
 
-fn labelled_room(made: Riddle, room: Rect, lengths: [Arrow]) -> Html {
+fn labelled_room(made: Riddle, room: Rect, lengths: [Arrow], steps: [Step]) -> Html {
   placed = made.drawn.place(room)
   var x = (placed.x.from + placed.x.to) / 2, y = (placed.y.from + placed.y.to) / 2
   for arrow in lengths {
     if arrow.place != :inside(room) { continue }
-    if arrow.axis is :across { y += 12 } else { x += 20 }
+    if arrow.axis is :across { y += 5 } else { x += 20 }
   }
 
   is_unknown = made.puzzle.answer().quantity == :area(room)
@@ -62,6 +76,10 @@ fn labelled_room(made: Riddle, room: Rect, lengths: [Arrow]) -> Html {
 
   if made.puzzle.clues.first_where(clue => clue.quantity == :area(room)) is some(area) {
     picture.add(svg.text(Point { x, y: y + 8 }, wording.amount(area), Font { size: 19 }))
+  } else if step_finding(steps, :area(room)) is some(index) {
+    font = Font { size: 19, colour: :found, is_bold: true }
+    picture.add(svg.text(Point { x, y: y + 8 }, wording.amount(steps[index].found), font))
+    picture.add(badge(Point { x, y: y + 28 }, index))
   } else if is_unknown {
     picture.add(svg.text(Point { x, y: y + 11 }, "?", Font { size: 28, is_bold: true }))
   }
@@ -69,12 +87,23 @@ fn labelled_room(made: Riddle, room: Rect, lengths: [Arrow]) -> Html {
   picture
 }
 
-fn labelled_arrow(arrow: Arrow) -> Html {
+fn labelled_arrow(arrow: Arrow, steps: [Step]) -> Html {
   (axis, level) = (arrow.axis, arrow.level)
   middle = (arrow.label.from + arrow.label.to) / 2
-  var picture = arrow_lines(arrow, :ink, clearance: if axis is :across { 22 } else { 12 })
-  picture.add(svg.text(point(axis, middle, level), wording.amount(arrow.fact), Font { size: 16 }))
-  picture
+  amount = wording.amount(arrow.fact)
+  if step_finding(steps, arrow.fact.quantity) is some(index) {
+    font = Font { size: 16, colour: :found, is_bold: true }
+    return Html.join([
+      arrow_lines(arrow, :found, clearance: arrow.label.length() / 2 - 2),
+      badge(point(axis, arrow.label.from + 14, level), index),
+      svg.text(point(axis, middle + 10, level), amount, font),
+    ])
+  }
+
+  Html.join([
+    arrow_lines(arrow, :ink, clearance: if axis is :across { 22 } else { 12 }),
+    svg.text(point(axis, middle, level), amount, Font { size: 16 }),
+  ])
 }
 
 // Draws the two halves of an arrow, which stop `clearance` short of the middle of its label.

@@ -8,7 +8,7 @@ import ./wording
 // Fresh seeds are short, since they're printed as the riddle's number.
 const fresh_seeds = 1_000_000
 
-// Makes a floor plan riddle, saves it as SVG, and prints its clues and its answer.
+// Makes a floor plan riddle, saves its plan and its key as SVG, and prints the key.
 data Options {
   grade: Grade = :medium,  // how long the chain of steps is
   seed: u64?,              // the riddle's number, which is random if it's left out
@@ -24,6 +24,7 @@ fn save(made: Riddle, folder: Path) {
   name = "{made.puzzle.grade.name}-{made.seed}"
   io.make_folders(folder)
   io.save("{folder}/{name}-plan.svg", sheets.plan_sheet(made))
+  io.save("{folder}/{name}-key.svg", sheets.key_sheet(made))
 }
 
 fn main() -> u8 {

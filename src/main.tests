@@ -33,6 +33,7 @@ test "it saves in the current folder, or makes the one that's named" with scenar
     expect run_command("-g easy -s 7 {option}").exit_code == 0
     made = riddle.make(:easy, 7)
     expect read_file("{folder}easy-7-plan.svg") == sheets.plan_sheet(made)
+    expect read_file("{folder}easy-7-key.svg") == sheets.key_sheet(made)
   })
 }
 

@@ -1,5 +1,6 @@
 // Lays out the pages.
 import markup
+import unicode/wrapping
 import ./drawing { Figure }
 import ./riddle { Riddle }
 import ./svg { Font, Point }
@@ -8,9 +9,11 @@ import ./wording
 const margin = 36
 const heading_height = 112
 const narrowest_page = 620
+const card_size = Point { x: 530, y: 132 }
+const letters_per_line = 54.0
 
 pub fn plan_sheet(made: Riddle) -> Text {
-  figure = drawing.floor_plan(made)
+  figure = drawing.floor_plan(made, [])
   width = max(figure.size.x + 2 * margin, narrowest_page)
   footer = svg.text(
     Point { x: width / 2, y: 20 },
@@ -21,6 +24,49 @@ pub fn plan_sheet(made: Riddle) -> Text {
     size: Point { x: width, y: 24 },
     content: footer,
   })
+}
+
+// The plan with its values filled in and numbered, above two columns of steps.
+pub fn key_sheet(made: Riddle) -> Text {
+  steps = made.puzzle.steps
+  figure = drawing.floor_plan(made, steps)
+  width = max(figure.size.x, 2 * card_size.x) + 2 * margin
+  rows = steps.size.ceil_div(2)
+  cards = List.filled_by(steps.size, index => {
+    corner = Point {
+      x: width / 2 + (index / rows - 1) * card_size.x,
+      y: 12 + index % rows * card_size.y,
+    }
+
+    svg.moved(corner, card(made, index))
+  })
+
+  footer = Figure { size: Point { x: width, y: rows * card_size.y }, content: Html.join(cards) }
+  page(made, "Key: {wording.conclusion(made)}", figure, footer)
+}
+
+fn card(made: Riddle, index: Size) -> Html {
+  step = made.puzzle.steps[index]
+  words = wording.explain(made, step)
+  var picture =
+    svg.line([Point { x: 0, y: 0 }, Point { x: card_size.x - 16, y: 0 }], :grey, is_dotted: true)
+  picture.add(drawing.badge(Point { x: 9, y: 20 }, index))
+
+  var y = 20
+  for (paragraph, font) in [
+    (words.goal, Font { size: 12, is_bold: true, anchor: :start }),
+    (words.reason, Font { size: 12, anchor: :start }),
+    (words.sum, Font { size: 15, colour: :found, is_bold: true, anchor: :start }),
+  ] {
+    for line in wrapping.at_spaces(paragraph, letters_per_line, word => F64(word.char_count())) {
+      picture.add(svg.text(Point { x: 180, y }, line, font))
+      y += 15
+    }
+
+    y += 4
+  }
+
+  picture
 }
 
 // Puts the heading above the plan and `footer` below it, on a page that's as wide as `footer`.

@@ -37,3 +37,16 @@ test "each room is drawn where the distortion put it, with its own name and area
     expect inside == expected
   }
 }
+
+test "the key fills in each length and room area that it finds, and lists the steps in order" {
+  made = riddle.make(each(Grade.all), u64(each(0..5)), draft_count: 1)
+  sheet = key_sheet(made)
+  filled_in = made.puzzle.steps
+    .map(step => step.found)
+    .filter(fact => if fact.quantity is :area(block) { made.drawn.rooms.has(block) } else { true })
+  expect measurements(sheet).sorted()
+    == (made.puzzle.clues + filled_in).map(fact => wording.amount(fact)).sorted()
+
+  sums = made.puzzle.steps.map(step => wording.explain(made, step).sum)
+  expect labels(sheet).filter(label => sums.has(label)) == sums
+}

@@ -8,6 +8,7 @@ pub table Colour | code: Str {
   paper          | "#ffffff"
   floor          | "#f7f4ec"
   unknown        | "#ffe28a"
+  found          | "#c2410c"
 }
 
 pub data Point { x: Int, y: Int }
@@ -40,6 +41,10 @@ pub fn box(corner: Point, size: Point, fill: Colour?, border: Int) -> Html {
       fill="{fill?.code else "none"}" stroke="{Colour.ink.code}" stroke-width="{border}"/>
 
     """
+}
+
+pub fn disc(centre: Point, radius: Int, fill: Colour) -> Html {
+  "<circle cx=\"{centre.x}\" cy=\"{centre.y}\" r=\"{radius}\" fill=\"{fill.code}\"/>\n"
 }
 
 pub fn moved(to: Point, content: Html) -> Html {
