@@ -42,7 +42,7 @@ pub fn arrange(drawn: Plan, shown: [Fact], take earlier: List<Arrow> = []) -> Li
 fn best_arrow(drawn: Plan, fact: Fact, axis: Axis, span: Span, others: [Arrow]) -> Arrow {
   ends = Span { from: drawn.walls(axis)[span.from], to: drawn.walls(axis)[span.to] }
   label = label_span(axis, ends)
-  (first, second) = (wall_extent(drawn, axis, span.from), wall_extent(drawn, axis, span.to))
+  (first, second) = (drawn.wall_extent(axis, span.from), drawn.wall_extent(axis, span.to))
   edge = drawn.place(drawn.outline()).side(axis.other()).to
   near_detour = first.from + second.from
   far_detour = 2 * edge - first.to - second.to
@@ -76,12 +76,6 @@ fn label_span(axis: Axis, ends: Span) -> Span {
   size = spacing(axis).label
   from = if ends.length() >= size + 24 { (ends.from + ends.to - size) / 2 } else { ends.to }
   Span { from, to: from + size }
-}
-
-fn wall_extent(drawn: Plan, axis: Axis, wall: Size) -> Span {
-  rooms = drawn.rooms.filter(room => room.side(axis).has_end(wall)).map(room => drawn.place(room))
-  corners = plan.wall_positions(rooms, axis.other())
-  Span { from: corners[0], to: corners[corners.size - 1] }
 }
 
 fn Arrow.footprint(self) -> Span { Span { from: @ends.from, to: max(@ends.to, @label.to) } }

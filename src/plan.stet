@@ -78,6 +78,13 @@ pub fn Plan.place(self, block: Rect) -> Rect {
   rect(@xs[block.x.from], @ys[block.y.from], @xs[block.x.to], @ys[block.y.to])
 }
 
+// The positions at which a wall starts and ends.
+pub fn Plan.wall_extent(self, axis: Axis, wall: Size) -> Span {
+  beside = @rooms.filter(room => room.side(axis).has_end(wall)).map(room => @place(room))
+  corners = wall_positions(beside, axis.other())
+  Span { from: corners[0], to: corners[corners.size - 1] }
+}
+
 // Returns every rectangle that's made of whole rooms, including the rooms themselves.
 pub fn blocks(rooms: [Rect]) -> List<Rect> {
   var found = List<Rect>()

@@ -1,6 +1,7 @@
 // Lays out the pages.
 import markup
 import unicode/wrapping
+import ./diagrams
 import ./drawing { Figure }
 import ./riddle { Riddle }
 import ./svg { Font, Point }
@@ -51,6 +52,7 @@ fn card(made: Riddle, index: Size) -> Html {
   var picture =
     svg.line([Point { x: 0, y: 0 }, Point { x: card_size.x - 16, y: 0 }], :grey, is_dotted: true)
   picture.add(drawing.badge(Point { x: 9, y: 20 }, index))
+  picture.add(svg.moved(Point { x: 22, y: 6 }, diagrams.of_step(made.drawn, step)))
 
   var y = 20
   for (paragraph, font) in [
@@ -59,7 +61,7 @@ fn card(made: Riddle, index: Size) -> Html {
     (words.sum, Font { size: 15, colour: :found, is_bold: true, anchor: :start }),
   ] {
     for line in wrapping.at_spaces(paragraph, letters_per_line, word => F64(word.char_count())) {
-      picture.add(svg.text(Point { x: 180, y }, line, font))
+      picture.add(svg.text(Point { x: 22 + diagrams.size.x, y }, line, font))
       y += 15
     }
 

@@ -9,6 +9,10 @@ pub table Colour | code: Str {
   floor          | "#f7f4ec"
   unknown        | "#ffe28a"
   found          | "#c2410c"
+  found_tint     | "#fdc9a6"
+  used           | "#1d62b0"
+  used_tint      | "#a9cbee"
+  second_tint    | "#cfe3f7"
 }
 
 pub data Point { x: Int, y: Int }
