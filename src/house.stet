@@ -31,7 +31,7 @@ pub fn divide(room_count: Size, edit rng: Rng) -> Plan {
 // pinwheel instead.
 fn first_rooms(room_count: Size, edit rng: Rng) -> List<Rect> {
   area = room_count * rng.between(30, 46)
-  width = (area * 4 / 3).isqrt()
+  width = (area * rng.between(110, 170) / 100).isqrt()
   depth = area / width
   if room_count >= 5 and rng.chance(0.4) { return pinwheel(width, depth, edit rng) }
   [rect(0, 0, width * ticks_per_metre, depth * ticks_per_metre)]

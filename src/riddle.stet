@@ -2,6 +2,7 @@
 import random { Rng }
 import ./chain { Rule, Step }
 import ./distortion
+import ./facts { ratio }
 import ./house
 import ./plan { Plan, Rect }
 import ./puzzle { Grade, Puzzle }
@@ -41,7 +42,9 @@ fn best_draft(grade: Grade, draft_count: Size, edit rng: Rng) -> (Plan, Puzzle) 
     if setter.set(real, grade, edit rng) is some(draft) { drafts.push((real, draft)) }
   }
 
-  drafts.max_by(((real, draft)) => interest(real.rooms, draft)) else panic("there's a draft")
+  // Without some luck in the choice, the same few shapes of puzzle would win every time.
+  scores = drafts.map(((real, draft)) => interest(real.rooms, draft) + rng.below(8))
+  drafts[scores.find_max_by(score => score) else panic("there's a draft")]
 }
 
 // A good puzzle mixes the rules and needs every room. A dull one adds up room after room, works
@@ -53,7 +56,17 @@ fn interest(rooms: [Rect], draft: Puzzle) -> Int {
   area_sums = draft.steps.count(step => step.rule is :add and step.found.quantity is :area(_))
   large_numbers = facts.count(fact => fact.value > 100)
   echoes = draft.clues.count(clue => clue.value == draft.answer().value)
-  2 * rules + draft.steps.size - 3 * idle_rooms - 2 * area_sums - large_numbers - 6 * echoes
+  cunning = if draft.steps.any(step => is_neat_ratio(step)) { 4 } else { 0 }
+  monotony = if rules < min(4, draft.steps.size - 2) { 10 } else { 0 }
+  merits = 2 * rules + cunning + draft.steps.size / 2
+  merits - monotony - 3 * idle_rooms - 2 * area_sums - large_numbers - 8 * echoes
+}
+
+// A ratio such as 2 : 3, which is a pleasure to spot.
+fn is_neat_ratio(step: Step) -> Bool {
+  if step.rule is not :scale { return false }
+  (from, to) = ratio(step.inputs[0], step.inputs[1])
+  2 <= max(from, to) <= 7
 }
 
 // Names go by the drawn size, so that they suit the picture and tell nothing more than it does.
