@@ -10,7 +10,7 @@ const smallest_offset = 28
 
 // A room has space for its name, its area and two arrows.
 fn smallest_side(axis: Axis) -> Int {
-  if axis is :across { 124 } else { 92 }
+  if axis is :across { 136 } else { 100 }
 }
 
 // How far from the answer a reader with a ruler has to end up, as a part of the answer.

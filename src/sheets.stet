@@ -10,7 +10,8 @@ import ./wording
 const margin = 36
 const heading_height = 112
 const narrowest_page = 620
-const card_size = Point { x: 530, y: 132 }
+const card_width = 540
+const gutter = 16
 const letters_per_line = 54.0
 
 pub fn plan_sheet(made: Riddle) -> Text {
@@ -31,26 +32,33 @@ pub fn plan_sheet(made: Riddle) -> Text {
 pub fn key_sheet(made: Riddle) -> Text {
   steps = made.puzzle.steps
   figure = drawing.floor_plan(made, steps)
-  width = max(figure.size.x, 2 * card_size.x) + 2 * margin
-  rows = steps.size.ceil_div(2)
-  cards = List.filled_by(steps.size, index => {
-    corner = Point {
-      x: width / 2 + (index / rows - 1) * card_size.x,
-      y: 12 + index % rows * card_size.y,
-    }
-
-    svg.moved(corner, card(made, index))
-  })
-
-  footer = Figure { size: Point { x: width, y: rows * card_size.y }, content: Html.join(cards) }
+  width = max(figure.size.x, 2 * card_width) + 2 * margin
+  split = steps.size.ceil_div(2)
+  (left, right) = (column(made, 0, split), column(made, split, steps.size))
+  content = Html.join([
+    svg.moved(Point { x: width / 2 - card_width, y: 12 }, left.content),
+    svg.moved(Point { x: width / 2 + gutter, y: 12 }, right.content),
+  ])
+  footer = Figure { size: Point { x: width, y: max(left.size.y, right.size.y) }, content }
   page(made, "Key: {wording.conclusion(made)}", figure, footer)
 }
 
-fn card(made: Riddle, index: Size) -> Html {
+fn column(made: Riddle, from: Size, to: Size) -> Figure {
+  var cards = List<Html>(), y = 0
+  for index in from..to {
+    next = card(made, index)
+    cards.push(svg.moved(Point { x: 0, y }, next.content))
+    y += next.size.y
+  }
+
+  Figure { size: Point { x: card_width, y }, content: Html.join(cards) }
+}
+
+fn card(made: Riddle, index: Size) -> Figure {
   step = made.puzzle.steps[index]
   words = wording.explain(made, step)
   var picture =
-    svg.line([Point { x: 0, y: 0 }, Point { x: card_size.x - 16, y: 0 }], :grey, is_dotted: true)
+    svg.line([Point { x: 0, y: 0 }, Point { x: card_width - gutter, y: 0 }], :grey, is_dotted: true)
   picture.add(drawing.badge(Point { x: 9, y: 20 }, index))
   picture.add(svg.moved(Point { x: 22, y: 6 }, diagrams.of_step(made.drawn, step)))
 
@@ -68,7 +76,7 @@ fn card(made: Riddle, index: Size) -> Html {
     y += 4
   }
 
-  picture
+  Figure { size: Point { x: card_width, y: max(y, diagrams.size.y + 6) }, content: picture }
 }
 
 // Puts the heading above the plan and `footer` below it, on a page that's as wide as `footer`.

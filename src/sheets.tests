@@ -50,3 +50,28 @@ test "the key fills in each length and room area that it finds, and lists the st
   sums = made.puzzle.steps.map(step => wording.explain(made, step).sum)
   expect labels(sheet).filter(label => sums.has(label)) == sums
 }
+
+test "each given length is written on an arrow that runs between its two walls" {
+  made = riddle.make(each(Grade.all), u64(each(0..5)), draft_count: 1)
+  sheet = plan_sheet(made)
+
+  // An arrowhead is a line with three points, and two of them come just before each label.
+  var tips = List<List<Int>>(), shown = List<(Text, List<List<Int>>)>()
+  for line in sheet.lines() {
+    if line.strip_prefix("<polyline points=\"") is some(rest)
+        and rest.cut('"').0.words().list() is [_, tip, _] {
+      tips.push(tip.split(',').filter_map(number => number.to_int()))
+    }
+
+    for label in measurements(line) { shown.push((label, replace(edit tips, []))) }
+  }
+
+  for clue in made.puzzle.clues {
+    :length(axis, span) = clue.quantity else continue
+    walls = made.drawn.walls(axis)
+    expect shown.any(
+      ((label, ends)) => label == "{clue.value} m"
+        and ends.map(end => end[Int(axis)]) == [walls[span.from], walls[span.to]]
+    )
+  }
+}

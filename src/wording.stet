@@ -60,7 +60,7 @@ fn describe(made: Riddle, quantity: Quantity) -> Text {
     :length(axis, span) => if owner(made, axis, span) is some(block) {
       "the {noun(axis)} of {block_name(made, block)}"
     } else {
-      "the gap between {wall_name(made, axis, span.from)} and {wall_name(made, axis, span.to)}"
+      "the distance between {wall_name(made, axis, span.from)} and {wall_name(made, axis, span.to)}"
     }
   }
 }
@@ -97,7 +97,7 @@ fn proportion_reason(made: Riddle, step: Step) -> Text {
 
   reason = "{equal}, so their {sides} are in the ratio of their areas, {ratio}"
   if blocks.size == 2 { return reason }
-  "{reason}. {capitalized(names[2])} and {names[3]} have those {sides} too, and one {noun(common)}"
+  "{reason}. {capitalized(names[2])} and {names[3]} run alongside them, so their areas are in the same ratio"
 }
 
 fn reason_for(made: Riddle, step: Step) -> Text {

@@ -27,7 +27,7 @@ test "a small riddle, in full" {
 
 test "a length that no block has is named by its walls" {
   expect describe(small_riddle(), width(1, 2, 3).quantity)
-    == "the gap between the Den's right wall and the Study's right wall"
+    == "the distance between the Den's right wall and the Study's right wall"
 }
 
 fn number(word: Str) -> Int { word.to_int() else panic("not a whole number") }
