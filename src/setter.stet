@@ -12,7 +12,11 @@ pub fn set(real: Plan, grade: Grade, edit rng: Rng) -> Puzzle? {
 
   search = Solver(real.rooms)
   measurements = survey(real, edit rng)
-  real.rooms
+
+  // A tie would otherwise always go to the room at the top left.
+  var rooms = copy real.rooms
+  rng.shuffle(edit rooms)
+  rooms
     .filter_map(room => pare_down(search, measurements, :area(room)))
     .filter(candidate => candidate.grade == grade)
     .max_by(candidate => candidate.steps.size)
