@@ -5,6 +5,7 @@ import ./chain { Step }
 import ./drawing { Figure, point }
 import ./plan { Axis, Plan, Positions, Rect, Span }
 import ./svg { Colour, Font, Point }
+import ./facts
 
 pub const size = Point { x: 160, y: 124 }
 
@@ -20,13 +21,12 @@ pub fn of_step(drawn: Plan, step: Step) -> Html {
 
   var picture = drawing.block(small.place(small.outline()), :floor, 0)
 
-  // A sum would hide its two parts, so it only gets an outline.
-  for index, fact in step.facts() {
+  // Larger blocks go underneath, so that a whole doesn't hide its parts.
+  for fact in step.facts().sorted_by(fact => -facts.size_on(small, fact.quantity)) {
     :area(block) = fact.quantity else continue
-    if fact == step.found and step.rule is :add { continue }
     tint: Colour = if fact == step.found {
       :found_tint
-    } else if index == 0 {
+    } else if fact == step.inputs[0] {
       :used_tint
     } else {
       :second_tint
@@ -66,15 +66,17 @@ data Bar { axis: Axis, span: Span, level: Int }
 // A length runs through the middle of the block that it belongs to. In a step that has no blocks,
 // the lengths are stacked in the margin.
 fn place_bar(small: Plan, step: Step, axis: Axis, span: Span, others: [Bar]) -> Bar {
+  var level = -5
   for fact in step.facts() {
     if fact.quantity is :area(block) and block.side(axis) == span {
       side = small.place(block).side(axis.other())
-      return Bar { axis, span, level: (side.from + side.to) / 2 }
+      level = (side.from + side.to) / 2
     }
   }
 
-  is_taken = others.any(other => other.level == -5 and other.span.overlaps(span))
-  Bar { axis, span, level: if is_taken { -11 } else { -5 } }
+  is_taken =
+    others.any(other => other.axis == axis and other.level == level and other.span.overlaps(span))
+  Bar { axis, span, level: if is_taken { level - 6 } else { level } }
 }
 
 fn draw_bar(small: Plan, bar: Bar, colour: Colour) -> Html {

@@ -12,7 +12,10 @@ pub fn all(rooms: [Rect]) -> List<Inference> {
     found += shared_walls(axis, plan.wall_positions(rooms, axis).size)
     for first in blocks {
       for second in blocks {
-        if first.side(axis) != second.side(axis) or first.overlaps(second) { continue }
+        if first.side(axis) != second.side(axis) or not is_easy_to_compare(first, second) {
+          continue
+        }
+
         found += combined(axis.other(), first, second)
         found += proportions(axis.other(), first, second, blocks)
       }
@@ -20,6 +23,11 @@ pub fn all(rooms: [Rect]) -> List<Inference> {
   }
 
   found
+}
+
+// Two blocks that are apart, or a part and its whole.
+fn is_easy_to_compare(a: Rect, b: Rect) -> Bool {
+  a != b and (not a.overlaps(b) or a.contains(b) or b.contains(a))
 }
 
 fn products(block: Rect) -> List<Inference> {

@@ -31,6 +31,12 @@ test "a ratio gets past a depth of 3.5 m" {
   expect working(side_by_side, [area(0, 0, 1, 1, 14), width(0, 1, 4), width(1, 2, 6)]) == "scale 21"
 }
 
+test "a part is compared with its whole in one step" {
+  clues = [area(0, 0, 1, 1, 14), width(0, 1, 4), width(0, 2, 10)]
+  expect Solver(side_by_side).solve(clues, :area(rect(0, 0, 2, 1)))
+    == [Step { rule: :scale, inputs: [clues[1], clues[2], clues[0]], found: area(0, 0, 2, 1, 35) }]
+}
+
 test "a ratio doesn't stand in for two plain steps" {
   expect working(side_by_side, [area(0, 0, 1, 1, 20), width(0, 1, 4), width(1, 2, 6)])
     == "divide 5, multiply 30"
@@ -49,7 +55,7 @@ test "a shortcut is taken when there is one" {
     area(0, 1, 1, 2, 12),
     width(0, 2, 11),
   ]
-  expect working(four_square, long_way) == "multiply 55, subtract 35, scale 21"
+  expect working(four_square, long_way) == "multiply 55, scale 33, subtract 21"
   expect working(four_square, long_way + [width(1, 2, 7), depth(0, 2, 8)])
     == "subtract 3, multiply 21"
 }
