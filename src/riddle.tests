@@ -21,3 +21,15 @@ test "easy riddles differ in length, and some need a ratio" {
   expect Set.of(puzzles.map(made => made.steps.size)).size > 1
   expect 0 < puzzles.count(made => made.steps.any(step => step.rule is :scale)) < puzzles.size
 }
+
+test "scaling the drawing by any one clue misses the answer by a tenth" (grade: Grade, seed: u64) {
+  set_time_limit(120s)
+  made = make(grade, seed, draft_count: 1)
+  answer = made.puzzle.answer()
+  for clue in made.puzzle.clues {
+    power = if clue.quantity is :area(_) { 1 } else { 2 }
+    guess = facts.size_on(made.drawn, answer.quantity) * clue.value.pow(power)
+    truth = answer.value * facts.size_on(made.drawn, clue.quantity).pow(power)
+    expect 10 * (guess - truth).abs() >= truth
+  }
+}

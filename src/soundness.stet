@@ -1,6 +1,6 @@
 // The proof that a chain which passes the check leaves only one answer. Wherever the walls stand,
 // if the clues are true then so is everything that the chain finds.
-import ./chain { Step, extent }
+import ./chain { Step }
 import ./facts { Fact }
 import ./plan { Axis, Span }
 
@@ -8,18 +8,19 @@ import ./plan { Axis, Span }
 // any fractions in them.
 pub data Walls { xs: List<Int>, ys: List<Int>, metre: Int } where metre >= 1
 
-// A length is counted as a strip one metre wide, so that lengths and areas have the same unit.
-spec fn distance(positions: [Int], span: Span?, metre: Int) -> Int {
-  between = span else return metre
-  (positions.get(between.to) else 0) - (positions.get(between.from) else 0)
+spec fn distance(positions: [Int], span: Span) -> Int {
+  (positions.get(span.to) else 0) - (positions.get(span.from) else 0)
 }
 
+// A length is counted as a strip one metre wide, so that lengths and areas have the same unit.
 spec fn reach(walls: Walls, fact: Fact, axis: Axis) -> Int {
-  distance(
-    if axis is :across { walls.xs } else { walls.ys },
-    extent(fact.quantity, axis),
-    walls.metre,
-  )
+  match (fact.quantity, axis) {
+    (:area(block), :across) => distance(walls.xs, block.x)
+    (:area(block), :down) => distance(walls.ys, block.y)
+    (:length(:across, span), :across) => distance(walls.xs, span)
+    (:length(:down, span), :down) => distance(walls.ys, span)
+    else => walls.metre
+  }
 }
 
 pub spec fn is_true(walls: Walls, fact: Fact) -> Bool {
