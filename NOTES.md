@@ -11,3 +11,13 @@
 4. Walls line up, and rooms touch, in the drawing exactly when they do in the real plan.
 5. Measuring the drawing doesn't give the answer.
 6. The grade is the one I asked for, and goes by the shortest chain that the solver found.
+
+## Other rules
+- The house is a rectangle, and no side of a room is under 3 m.
+- Two walls are in line only if they're joined, so a reader never has to judge that by eye. Walls that aren't in line are drawn at least 28 pixels apart.
+- A clue is a room's area, a room's side, or a length along an outer wall.
+- The solver can't find the answer with any one clue left out.
+- A ratio of areas to lengths is used only where the shared side isn't whole. Otherwise the key takes the two plain steps, and both count toward the grade.
+- The solver uses only rectangles made of whole rooms. A reader who extends a wall, or uses fractions, may find a shorter way.
+- The area of several rooms together appears in its step of the key, and not on the key's large plan.
+- Rooms are named by how large they're drawn, so a name gives nothing away.
