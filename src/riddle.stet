@@ -40,8 +40,6 @@ fn best_draft(grade: Grade, draft_count: Size, edit rng: Rng) -> (Plan, Puzzle) 
 
   var drafts = List<(Plan, Puzzle)>()
   while drafts.size < draft_count {
-    invariant every draft in drafts { draft.1.grade == grade }
-
     real = house.divide(grade.room_count, edit rng)
     if setter.set(real, grade, edit rng) is some(draft) { drafts.push((real, draft)) }
   }

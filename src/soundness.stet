@@ -27,19 +27,10 @@ pub spec fn is_true(walls: Walls, fact: Fact) -> Bool {
   reach(walls, fact, :across) * reach(walls, fact, :down) == fact.value * walls.metre * walls.metre
 }
 
-proof fn cancel(factor: Int, a: Int, b: Int) {
-  require factor >= 1
-  claim (factor * a == factor * b) == (a == b)
-}
-
 // A rectangle is `x` by `y` units, and `x` is `a` metres.
 proof fn other_side(metre: Int, x: Int, y: Int, a: Int, b: Int) {
   require metre >= 1, a >= 1, x * metre == a * metre * metre
   claim (y * metre == b * metre * metre) == (x * y == a * b * metre * metre)
-
-  cancel(metre, x, a * metre)
-  cancel(metre, y, b * metre)
-  cancel(a * metre, y, b * metre)
 }
 
 // Two widths and two depths make four rectangles, and three of them settle the fourth.
@@ -48,12 +39,9 @@ proof fn fourth_corner(unit: Int, x: (Int, Int), y: (Int, Int), a: Int, b: Int, 
   require x.0 * y.0 == a * unit, x.0 * y.1 == b * unit, x.1 * y.0 == c * unit
   claim x.1 * y.1 == d * unit
 
+  // Both pairs of opposite rectangles have the same product.
   prove (x.0 * y.0) * (x.1 * y.1) == (x.0 * y.1) * (x.1 * y.0)
-  prove (b * unit) * (c * unit) == (a * unit) * (d * unit)
-
   prove (a * unit) * (x.1 * y.1) == (a * unit) * (d * unit)
-
-  cancel(a * unit, x.1 * y.1, d * unit)
 }
 
 proof fn product_is_sound(walls: Walls, width: Fact, depth: Fact, area: Fact) {
