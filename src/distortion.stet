@@ -1,7 +1,8 @@
 // Moves the walls of a plan, so that a drawing of it can't be measured.
 import random { Rng }
-import ./facts { Fact, Quantity, ticks_per_metre }
+import ./facts { Fact, ticks_per_metre }
 import ./plan { Axis, Plan, Positions, Rect, Span }
+import ./ruler
 
 const pixels_per_metre = 34.0
 
@@ -13,8 +14,6 @@ fn smallest_side(axis: Axis) -> Int {
   if axis is :across { 136 } else { 100 }
 }
 
-// How far from the answer a reader with a ruler has to end up, as a part of the answer.
-const smallest_miss = 0.1
 const attempts = 2000
 
 spec fn lines_up_alike(a: Span, b: Span, moved_a: Span, moved_b: Span) -> Bool {
@@ -50,11 +49,13 @@ pub fn distort(real: Plan, clues: [Fact], answer: Fact, edit rng: Rng) -> Plan? 
     }
   }
 
+  claim if result is some(drawn) { ruler.misleads(drawn, clues, answer) }
+
   for _ in 0..attempts {
     xs = moved_walls(real, :across, edit rng)
     ys = moved_walls(real, :down, edit rng)
     drawn = Plan { rooms: real.rooms, xs, ys }
-    if fools_ruler(drawn, clues, answer) { return drawn }
+    if ruler.is_fooled(drawn, clues, answer) { return drawn }
   }
 
   none
@@ -80,29 +81,4 @@ fn moved_walls(real: Plan, axis: Axis, edit rng: Rng) -> Positions {
   }
 
   moved
-}
-
-// Whether measuring the unknown misses the answer, whichever clues are used to work out the scale:
-// one area, one length, or a width and a depth.
-fn fools_ruler(drawn: Plan, clues: [Fact], answer: Fact) -> Bool {
-  var area_scales = List<F64>()
-  for clue in clues {
-    :length(axis, _) = clue.quantity else {
-      area_scales.push(scale(drawn, clue))
-      continue
-    }
-
-    for other in clues {
-      if other == clue or (other.quantity is :length(along, _) and along != axis) {
-        area_scales.push(scale(drawn, clue) * scale(drawn, other))
-      }
-    }
-  }
-
-  area_scales.all(guess => (guess / scale(drawn, answer) - 1.0).abs() > smallest_miss)
-}
-
-// Metres to a pixel, or square metres to a square pixel.
-fn scale(drawn: Plan, fact: Fact) -> F64 {
-  F64(fact.value) / F64(facts.size_on(drawn, fact.quantity))
 }

@@ -1,3 +1,5 @@
+import ./facts { Fact }
+
 test "a seed always makes the same riddle, and the next seed another" {
   grade = each(Grade.all)
   expect make(grade, 7, draft_count: 3) == make(grade, 7, draft_count: 3)
@@ -22,14 +24,36 @@ test "easy riddles differ in length, and some need a ratio" {
   expect 0 < puzzles.count(made => made.steps.any(step => step.rule is :scale)) < puzzles.size
 }
 
-test "scaling the drawing by any one clue misses the answer by a tenth" (grade: Grade, seed: u64) {
-  set_time_limit(120s)
-  made = make(grade, seed, draft_count: 1)
+// Scales the drawing by each clue, and by each width and depth together.
+fn expect_a_ruler_to_miss(made: Riddle) {
   answer = made.puzzle.answer()
-  for clue in made.puzzle.clues {
-    power = if clue.quantity is :area(_) { 1 } else { 2 }
-    guess = facts.size_on(made.drawn, answer.quantity) * clue.value.pow(power)
-    truth = answer.value * facts.size_on(made.drawn, clue.quantity).pow(power)
-    expect 10 * (guess - truth).abs() >= truth
+  var scales = List<List<Fact>>()
+  for a in made.puzzle.clues {
+    scales.push(if a.quantity is :area(_) { [a] } else { [a, a] })
+    for b in made.puzzle.clues {
+      if a.quantity is :length(:across, _) and b.quantity is :length(:down, _) {
+        scales.push([a, b])
+      }
+    }
   }
+
+  for scale in scales {
+    var guess = facts.size_on(made.drawn, answer.quantity), truth: Int = answer.value
+    for clue in scale {
+      guess *= clue.value
+      truth *= facts.size_on(made.drawn, clue.quantity)
+    }
+
+    expect 10 * (guess - truth).abs() > truth
+  }
+}
+
+test "scaling the drawing misses the answer by more than a tenth" (grade: Grade, seed: u64) {
+  set_time_limit(120s)
+  expect_a_ruler_to_miss(make(grade, seed, draft_count: 1))
+}
+
+test "hard riddle 258, whose Kitchen once gave a miss of exactly a tenth" {
+  set_time_limit(120s)
+  expect_a_ruler_to_miss(make(:hard, 258))
 }

@@ -8,7 +8,7 @@ import ./plan { Axis, Span }
 // any fractions in them.
 pub data Walls { xs: List<Int>, ys: List<Int>, metre: Int } where metre >= 1
 
-spec fn distance(positions: [Int], span: Span) -> Int {
+pub spec fn distance(positions: [Int], span: Span) -> Int {
   (positions.get(span.to) else 0) - (positions.get(span.from) else 0)
 }
 

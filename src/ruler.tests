@@ -1,0 +1,18 @@
+import ./plan { rect }
+import ./samples { area, depth, width }
+
+// Two rooms side by side, drawn 50 pixels deep. The left one is 40 pixels wide.
+fn drawn_with(right_width: Size) -> Plan {
+  Plan([rect(0, 0, 40, 50), rect(40, 0, 40 + right_width, 50)])
+}
+
+test "a drawing that's within a tenth of the truth doesn't fool a ruler" {
+  clue = each(area(0, 0, 1, 1, 20), width(0, 1, 4), depth(0, 1, 5))
+  answer = area(1, 0, 2, 1, 50)
+  expect not is_fooled(drawn_with(each(90, 91, 100, 109, 110)), [clue], answer)
+  expect is_fooled(drawn_with(each(89, 111)), [clue], answer)
+}
+
+test "stretching all of one axis doesn't fool a ruler" {
+  expect not is_fooled(drawn_with(100), [width(0, 1, 4), depth(0, 1, 10)], area(1, 0, 2, 1, 100))
+}
