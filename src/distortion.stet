@@ -39,16 +39,19 @@ spec fn sit_alike(a: Rect, b: Rect, moved_a: Rect, moved_b: Rect) -> Bool {
     and share_wall(a, b) == share_wall(moved_a, moved_b)
 }
 
-// Returns the plan as it's drawn, in pixels, or none if no attempt fooled a ruler.
-pub fn distort(real: Plan, clues: [Fact], answer: Fact, edit rng: Rng) -> Plan? {
-  claim if result is some(drawn) {
-    drawn.rooms == real.rooms and every a in real.rooms {
-      every b in real.rooms {
-        sit_alike(real.place(a), real.place(b), drawn.place(a), drawn.place(b))
-      }
+// Whether the drawing has the same rooms, and every two of them line up and touch as they really
+// do.
+pub spec fn is_faithful(real: Plan, drawn: Plan) -> Bool {
+  drawn.rooms == real.rooms and every a in real.rooms {
+    every b in real.rooms {
+      sit_alike(real.place(a), real.place(b), drawn.place(a), drawn.place(b))
     }
   }
+}
 
+// Returns the plan as it's drawn, in pixels, or none if no attempt fooled a ruler.
+pub fn distort(real: Plan, clues: [Fact], answer: Fact, edit rng: Rng) -> Plan? {
+  claim if result is some(drawn) { is_faithful(real, drawn) }
   claim if result is some(drawn) { ruler.misleads(drawn, clues, answer) }
 
   for _ in 0..attempts {

@@ -1,5 +1,6 @@
 // What can be measured on a plan.
 import ./plan { Axis, Plan, Rect, Span }
+import ./soundness
 
 // A real plan's positions are in ticks, so that a wall can stand at a half or a third of a metre.
 pub const ticks_per_metre = 6
@@ -35,6 +36,8 @@ pub fn size_on(floor: Plan, quantity: Quantity) -> Int {
 
 // Returns none if the quantity isn't a whole number on this plan.
 pub fn measure(real: Plan, quantity: Quantity) -> Fact? {
+  claim if result is some(fact) { fact.quantity == quantity and soundness.fits(real, fact) }
+
   unit = if quantity is :area(_) { ticks_per_metre * ticks_per_metre } else { ticks_per_metre }
   Fact { quantity, value: try whole_quotient(size_on(real, quantity), unit) }
 }

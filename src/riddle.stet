@@ -6,7 +6,9 @@ import ./facts { ratio }
 import ./house
 import ./plan { Plan, Rect }
 import ./puzzle { Grade, Puzzle }
+import ./ruler
 import ./setter
+import ./soundness { Walls, is_true, walls_of }
 
 const drafts_to_compare = 60
 
@@ -16,8 +18,49 @@ const room_names: List<Text> = [
   "Bedroom", "Kitchen", "Parlour", "Studio", "Lounge", "Library", "Hall", "Gallery", "Ballroom",
 ]
 
-// The real plan is left out, so that nothing which is printed can give it away.
-pub data Riddle { seed: u64, puzzle: Puzzle, drawn: Plan, names: List<Text> }
+// The clues, the key and the drawing all come from one house. Only proofs can read that house, so
+// nothing which is printed can give it away.
+pub type Riddle {
+  pub readonly seed: u64,
+  pub readonly puzzle: Puzzle,
+  pub readonly drawn: Plan,
+  pub readonly names: List<Text>,
+  real: ProofOnly<Plan>,
+}
+  claim setter.is_set_on(@real, @puzzle)
+  claim distortion.is_faithful(@real, @drawn)
+  claim ruler.misleads(@drawn, @puzzle.clues, @puzzle.answer())
+
+pub fn Riddle.new(
+  seed: u64,
+  real: Plan,
+  take puzzle: Puzzle,
+  take drawn: Plan,
+  take names: List<Text>,
+) -> Riddle {
+  proved require setter.is_set_on(real, puzzle), distortion.is_faithful(real, drawn)
+  proved require ruler.misleads(drawn, puzzle.clues, puzzle.answer())
+
+  Riddle { seed, puzzle, drawn, names, real: proof_only(real) }
+}
+
+// The house that was drawn fits the clues and the key, and so there is an answer. Every other house
+// that fits the clues has that answer too. The question is about a room, and isn't among the clues.
+pub proof fn exactly_one_answer(made: Riddle, other: Walls) {
+  claim every clue in made.puzzle.clues { is_true(walls_of(made.real), clue) }
+  claim every step in made.puzzle.steps { is_true(walls_of(made.real), step.found) }
+  claim if every clue in made.puzzle.clues { is_true(other, clue) } {
+    is_true(other, made.puzzle.answer())
+  }
+
+  claim made.puzzle.answer().quantity is :area(room) and made.drawn.rooms.has(room)
+  claim every clue in made.puzzle.clues { clue.quantity != made.puzzle.answer().quantity }
+
+  puzzle.only_one_answer(made.puzzle, walls_of(made.real), made.puzzle.answer())
+  if every clue in made.puzzle.clues { is_true(other, clue) } {
+    puzzle.only_one_answer(made.puzzle, other, made.puzzle.answer())
+  }
+}
 
 pub fn Riddle.name_of(self, room: Rect) -> Text {
   @names[@drawn.rooms.find(room) else panic("only rooms have names")]
@@ -25,18 +68,18 @@ pub fn Riddle.name_of(self, room: Rect) -> Text {
 
 pub fn make(grade: Grade, seed: u64, draft_count: Size = drafts_to_compare) -> Riddle {
   require draft_count >= 1
-  claim result.puzzle.grade == grade
+  claim result.puzzle.grade == grade and result.seed == seed
 
   var rng = random.stream(seed, Int(grade))
   loop {
     (real, best) = best_draft(grade, draft_count, edit rng)
     drawn = distortion.distort(real, best.clues, best.answer(), edit rng) else continue
-    return Riddle { seed, puzzle: best, names: name_rooms(drawn, edit rng), drawn }
+    return Riddle(seed, real, best, drawn, name_rooms(drawn, edit rng))
   }
 }
 
 fn best_draft(grade: Grade, draft_count: Size, edit rng: Rng) -> (Plan, Puzzle) {
-  claim result.1.grade == grade
+  claim result.1.grade == grade and setter.is_set_on(result.0, result.1)
 
   var drafts = List<(Plan, Puzzle)>()
   while drafts.size < draft_count {

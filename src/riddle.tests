@@ -2,8 +2,10 @@ import ./facts { Fact }
 
 test "a seed always makes the same riddle, and the next seed another" {
   grade = each(Grade.all)
-  expect make(grade, 7, draft_count: 3) == make(grade, 7, draft_count: 3)
-  expect make(grade, 7, draft_count: 3).puzzle != make(grade, 8, draft_count: 3).puzzle
+  (made, again) = (make(grade, 7, draft_count: 3), make(grade, 7, draft_count: 3))
+  expect (made.seed, made.puzzle, made.drawn, made.names)
+    == (7, again.puzzle, again.drawn, again.names)
+  expect made.puzzle != make(grade, 8, draft_count: 3).puzzle
 }
 
 test "every room has a name of its own" {

@@ -4,6 +4,7 @@ import ./plan { Plan, Span, rect }
 import ./puzzle { Puzzle }
 import ./riddle { Riddle }
 import ./solver { Solver }
+import ./ruler
 
 pub fn width(from: Size, to: Size, value: Value) -> Fact {
   Fact { quantity: :length(:across, Span { from, to }), value }
@@ -20,11 +21,12 @@ pub fn area(left: Size, top: Size, right: Size, bottom: Size, value: Value) -> F
 // The Den and the Hall are above the Study and the Porch, and the two walls between them are
 // offset.
 pub fn small_riddle() -> Riddle {
+  real = Plan([rect(0, 0, 24, 21), rect(24, 0, 60, 21), rect(0, 21, 42, 51), rect(42, 21, 60, 51)])
   drawn = Plan([
     rect(0, 0, 130, 100),
     rect(130, 0, 400, 100),
-    rect(0, 100, 250, 220),
-    rect(250, 100, 400, 220),
+    rect(0, 100, 200, 220),
+    rect(200, 100, 400, 220),
   ])
   clues: List<Fact> = [
     width(0, 1, 4),
@@ -35,5 +37,9 @@ pub fn small_riddle() -> Riddle {
   ]
   steps = Solver(drawn.rooms).solve(clues, :area(drawn.rooms[3])) else panic("it can be solved")
   puzzle = Puzzle.of(clues, steps) else panic("it takes four steps")
-  Riddle { seed: 1, puzzle, drawn, names: ["Den", "Hall", "Study", "Porch"] }
+
+  // Tests aren't proved, so this one looks for itself at what a Riddle requires.
+  expect clues.all(clue => facts.measure(real, clue.quantity) == clue)
+  expect real.rooms == drawn.rooms and ruler.is_fooled(drawn, clues, puzzle.answer())
+  Riddle(1, real, puzzle, drawn, ["Den", "Hall", "Study", "Porch"])
 }

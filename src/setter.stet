@@ -5,10 +5,18 @@ import ./plan { Axis, Plan }
 import ./puzzle { Grade, Puzzle }
 import ./solver { Solver }
 import ./chain
+import ./soundness { fits }
+
+// Whether the clues are true of the house, and the unknown is the area of one of its rooms.
+pub spec fn is_set_on(real: Plan, made: Puzzle) -> Bool {
+  (every clue in made.clues { fits(real, clue) })
+    and made.answer().quantity is :area(room)
+    and real.rooms.has(room)
+}
 
 // Tries each room as the unknown, and returns the most distant one that has this grade.
 pub fn set(real: Plan, grade: Grade, edit rng: Rng) -> Puzzle? {
-  claim if result is some(chosen) { chosen.grade == grade }
+  claim if result is some(chosen) { chosen.grade == grade and is_set_on(real, chosen) }
 
   search = Solver(real.rooms)
   measurements = survey(real, edit rng)
@@ -25,6 +33,8 @@ pub fn set(real: Plan, grade: Grade, edit rng: Rng) -> Puzzle? {
 // Returns every measurement that could be a clue, in the order to try erasing them. Lengths go
 // first, since a plan with few lengths makes the reader work through the areas.
 fn survey(real: Plan, edit rng: Rng) -> List<Fact> {
+  claim every fact in result { fits(real, fact) }
+
   var lengths = List<Quantity>()
   for block in plan.blocks(real.rooms) {
     for axis in Axis.all {
@@ -43,6 +53,10 @@ fn survey(real: Plan, edit rng: Rng) -> List<Fact> {
 
 // Erases each measurement in turn, unless the unknown can't be found without it.
 fn pare_down(search: Solver, measurements: [Fact], unknown: Quantity) -> Puzzle? {
+  claim if result is some(made) {
+    made.answer().quantity == unknown and every clue in made.clues { measurements.has(clue) }
+  }
+
   var clues = measurements.filter(fact => fact.quantity != unknown)
   var steps = try search.solve(clues, unknown)
   for erased in measurements {

@@ -23,6 +23,8 @@ data Candidate { step: Step, trail: List<Size>, effort: Int }
 // only one trail for each fact, so it can miss a shorter chain in which two longer trails share
 // steps.
 pub fn Solver.solve(self, clues: [Fact], unknown: Quantity) -> List<Step>? {
+  claim if result is some(steps) { steps.last()?.found.quantity == unknown }
+
   var known = Map<Quantity, Known>(), taken = List<Step>(), waiting = Heap<Candidate>()
   for clue in clues { @learn(clue, [], edit known, edit waiting) }
 

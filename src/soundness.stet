@@ -2,7 +2,7 @@
 // if the clues are true then so is everything that the chain finds.
 import ./chain { Step }
 import ./facts { Fact }
-import ./plan { Axis, Span }
+import ./plan { Axis, Plan, Span }
 
 // Any way at all to place the walls. A metre may be any number of units, so this covers plans with
 // any fractions in them.
@@ -25,6 +25,20 @@ spec fn reach(walls: Walls, fact: Fact, axis: Axis) -> Int {
 
 pub spec fn is_true(walls: Walls, fact: Fact) -> Bool {
   reach(walls, fact, :across) * reach(walls, fact, :down) == fact.value * walls.metre * walls.metre
+}
+
+// The walls of a real plan.
+pub spec fn walls_of(real: Plan) -> Walls {
+  Walls { xs: real.xs, ys: real.ys, metre: facts.ticks_per_metre }
+}
+
+// Whether the plan has the walls that a fact names, and they stand as far apart as it says.
+pub spec fn fits(real: Plan, fact: Fact) -> Bool {
+  is_true(walls_of(real), fact) and match fact.quantity {
+    :length(:across, span) => span.to < real.xs.size
+    :length(:down, span) => span.to < real.ys.size
+    :area(block) => block.x.to < real.xs.size and block.y.to < real.ys.size
+  }
 }
 
 // A rectangle is `x` by `y` units, and `x` is `a` metres.
