@@ -1,4 +1,5 @@
 import ./puzzle { Grade }
+import ./reader { Reader, blanks }
 import ./samples { small_riddle, width }
 
 test "a small riddle, in full" {
@@ -54,4 +55,64 @@ test "every printed sum is right, and stays whole from left to right" {
 
     expect total == step.found.value
   }
+}
+
+fn expect_to_read_back(made: Riddle) {
+  paragraphs = transcript(made).replace("The ", "the ").split_text("\n\n").map(part => part.lines())
+  [heading, givens, key, ending] = paragraphs else panic("a transcript has four parts")
+  var reader = Reader(made), clues = List<Fact>(), steps = List<Step>()
+  for line in givens {
+    [words, value] = blanks("Given: _ is _.", line) else panic("not a clue: {line}")
+    clues.push(reader.learn(words, value))
+  }
+
+  for at in 0..key.size by 2 {
+    [goal, sum] =
+      blanks("{steps.size + 1}. _: _", key[at].trim()) else panic("not a step: {key[at]}")
+    steps.push(reader.step(goal, sum, key[at + 1].trim()))
+  }
+
+  expect clues == made.puzzle.clues and steps == made.puzzle.steps
+  answer = steps[steps.size - 1].found
+  [unknown] = blanks("What is _?", heading[1]) else panic("not a question: {heading[1]}")
+  expect reader.quantity(unknown) == answer.quantity
+  expect ending == ["{unknown} is {answer.value} m²."]
+  expect heading[0].lower_ascii()
+    == "no. {made.seed} · {made.puzzle.grade.name} · {steps.size} steps"
+}
+
+test "a reader gets the clues and the steps back from the words" (grade: Grade, seed: u64) {
+  set_time_limit(120s)
+  expect_to_read_back(riddle.make(grade, seed, draft_count: 1))
+}
+
+test "every kind of name and reason is read back" {
+  set_time_limit(120s)
+  var words = ""
+  for grade in Grade.all {
+    for seed in 0..20 {
+      made = riddle.make(grade, u64(seed), draft_count: 1)
+      expect_to_read_back(made)
+      words += transcript(made)
+    }
+  }
+
+  phrases = "-to-| + |the house|distance between|wide (like |deep (like |It is|It covers|"
+    + "one rectangle|away from|Add the|Take the width|equally wide|equally deep|"
+    + "ratio of their widths|ratio of their depths|ratio of their areas|run alongside"
+  for phrase in phrases.split('|') { expect words.contains(phrase) }
+}
+
+// A key seldom needs some of these, such as a distance from a top wall.
+test "every length and block of a plan has a name that picks it out" {
+  made = riddle.make(each(Grade.all), u64(each(0..5)), draft_count: 1)
+  var quantities = plan.blocks(made.drawn.rooms).map(block => Quantity.area(block))
+  for axis in Axis.all {
+    for to in 0..made.drawn.walls(axis).size {
+      for from in 0..to { quantities.push(:length(axis, Span { from, to })) }
+    }
+  }
+
+  reader = Reader(made)
+  for quantity in quantities { expect reader.quantity(describe(made, quantity)) == quantity }
 }
