@@ -1,4 +1,7 @@
 import ./puzzle { Grade }
+import ./viewer { Mark }
+import ./arrows
+import ./plan
 
 // The words of each text element, in order.
 fn labels(sheet: Str) -> List<Text> {
@@ -73,5 +76,49 @@ test "each given length is written on an arrow that runs between its two walls" 
       ((label, ends)) => label == "{clue.value} m"
         and ends.map(end => end[Int(axis)]) == [walls[span.from], walls[span.to]]
     )
+  }
+}
+
+fn expect_plan_to_show(made: Riddle, sheet: Str, marks: [Mark]) -> viewer.View {
+  shown = viewer.view(sheet)
+  expect shown.seen.rooms == made.drawn.rooms and shown.names == made.names
+  expect shown.seen.xs.map(x => x - shown.seen.xs[0]) == made.drawn.xs.map(x => Int(x))
+  expect shown.seen.ys.map(y => y - shown.seen.ys[0]) == made.drawn.ys.map(y => Int(y))
+  expect shown.marks.size == marks.size and marks.all(mark => shown.marks.has(mark))
+  shown
+}
+
+fn expect_values_in_place(made: Riddle) {
+  var marks = made.puzzle.clues.map(fact => Mark { fact, step: none })
+  expect expect_plan_to_show(made, plan_sheet(made), marks).asked == [made.puzzle.answer().quantity]
+
+  for at, step in made.puzzle.steps {
+    if step.found.quantity is :area(block) and not made.drawn.rooms.has(block) { continue }
+    marks.push(Mark { fact: step.found, step: at + 1 })
+  }
+
+  expect expect_plan_to_show(made, key_sheet(made), marks).asked == []
+}
+
+test "each value is in its room or on its arrow, with its step's number" (grade: Grade, seed: u64) {
+  set_time_limit(120s)
+  expect_values_in_place(riddle.make(grade, seed, draft_count: 1))
+}
+
+test "values are in place on every kind of arrow" {
+  set_time_limit(120s)
+  var found = List<arrows.Arrow>()
+  for seed in 0..40 {
+    made = riddle.make(if seed % 2 == 0 { :hard } else { :fiendish }, u64(seed), draft_count: 1)
+    expect_values_in_place(made)
+    found += arrows.arrange(made.drawn, made.puzzle.steps.map(step => step.found))
+  }
+
+  for axis in plan.Axis.all {
+    drawn = found.filter(arrow => arrow.axis == axis)
+    expect drawn.any(arrow => arrow.place is :inside(_))
+    expect drawn.any(arrow => arrow.place is :near_margin)
+    expect drawn.any(arrow => arrow.place is :far_margin)
+    expect drawn.any(arrow => not arrow.ends.contains(arrow.label))
   }
 }

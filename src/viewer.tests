@@ -1,0 +1,172 @@
+// Looks at a saved sheet as a reader would, by where its shapes are on the page. It shares no code
+// with the modules that draw.
+import ./facts { Fact, Quantity }
+import ./plan { Axis, Plan, Rect, Span, rect }
+
+// `groups` numbers the groups that the shape is in, from the outermost. `points` are on the page:
+// a box's corners, a line's points, or the middle of a disc or of some letters.
+pub data Shape {
+  tag: Text,
+  source: Text,
+  words: Text,
+  groups: List<Size>,
+  points: List<(Int, Int)>,
+}
+
+fn number(text: Str) -> Int { text.to_int() else panic("not a number: {text}") }
+
+fn attribute(source: Str, name: Str) -> Str { (source.cut_text(" {name}=\"").1 else "").cut('"').0 }
+
+pub fn Shape.has(self, name: Str, value: Str) -> Bool { attribute(@source, name) == value }
+
+fn points_of(tag: Str, source: Str) -> List<(Int, Int)> {
+  names: List<Text> = match tag {
+    "rect" => ["x", "y", "width", "height"]
+    "text" => ["x", "y", "font-size"]
+    "circle" => ["cx", "cy"]
+    else => []
+  }
+
+  match names.map(name => number(attribute(source, name))) {
+    [x, y, width, height] => [(x, y), (x + width, y + height)]
+    [x, baseline, size] => [(x, baseline - size * 36 / 100)]
+    [x, y] => [(x, y)]
+    else => attribute(source, "points").words().map(pair => coordinates(pair, ","))
+  }
+}
+
+fn coordinates(text: Str, separator: Str) -> (Int, Int) {
+  (x, y) = text.cut_text(separator)
+  (number(x), number(y else ""))
+}
+
+// Every shape has to be on the page, and every group has to be closed.
+pub fn shapes(sheet: Str) -> List<Shape> {
+  (width, height) = coordinates(attribute(sheet, "viewBox").trim_prefix("0 0 "), " ")
+  var found = List<Shape>(), groups = List<Size>(), moves = List<(Int, Int)>()
+  for at, element in sheet.split('<').list() {
+    (source, words) = element.cut('>')
+    tag = source.cut(' ').0
+    if tag == "g" {
+      groups.push(at)
+      moves.push(
+        coordinates(attribute(source, "transform").trim_prefix("translate(").trim_suffix(")"), " ")
+      )
+    } else if tag == "/g" {
+      expect groups.pop() is not none and moves.pop() is not none
+    }
+
+    points =
+      points_of(tag, source).map(((x, y)) => (x + moves.sum(by => by.0), y + moves.sum(by => by.1)))
+    expect points.all(((x, y)) => 0 <= x <= width and 0 <= y <= height)
+    if not points.is_empty() {
+      found.push(Shape { tag, source, words: (words else "").trim(), groups, points })
+    }
+  }
+
+  expect groups.is_empty()
+  found
+}
+
+pub fn Shape.is_box(self, border: Int) -> Bool {
+  @tag == "rect" and @has("stroke-width", "{border}")
+}
+
+// The shapes in the same group as this one, or in groups inside that.
+pub fn Shape.group(self, page: [Shape]) -> List<Shape> {
+  page.filter(shape => shape.groups.first_items(@groups.size) == @groups)
+}
+
+pub fn Shape.bounds(self) -> Rect {
+  xs = @points.map(point => point.0).sorted()
+  ys = @points.map(point => point.1).sorted()
+  rect(xs[0], ys[0], xs[xs.size - 1], ys[ys.size - 1])
+}
+
+fn along(axis: Axis, point: (Int, Int)) -> Int {
+  if axis is :across { point.0 } else { point.1 }
+}
+
+// Turns two positions on the page into wall numbers.
+pub fn between(seen: Plan, axis: Axis, from: Int, to: Int) -> Span {
+  walls = seen.walls(axis)
+  Span { from: walls.find(from) else panic("no wall"), to: walls.find(to) else panic("no wall") }
+}
+
+fn is_inside(placed: Rect, shape: Shape) -> Bool {
+  (x, y) = shape.points[0]
+  placed.x.from < x < placed.x.to and placed.y.from < y < placed.y.to
+}
+
+// A value on the large plan, and the step number that's beside it.
+pub data Mark { fact: Fact, step: Int? }
+pub data View { seen: Plan, names: List<Text>, marks: List<Mark>, asked: List<Quantity> }
+
+pub fn large_plan(page: [Shape]) -> List<Shape> {
+  (page.first_where(shape => shape.is_box(5)) else panic("no outer wall")).group(page)
+}
+
+// Accounts for every word and number on the large plan.
+pub fn view(sheet: Str) -> View {
+  parts = large_plan(shapes(sheet))
+  seen = Plan(parts.filter(shape => shape.is_box(2)).map(shape => shape.bounds()))
+  var result = View { seen, names: [], marks: [], asked: [] }
+
+  // Each arrow's two heads are drawn just before its labels, and after all the rooms.
+  heads = List.filled_by(parts.size, at => at).filter(at => parts[at].points.size == 3)
+  in_rooms = parts[..heads.first() else parts.size].filter(shape => shape.tag == "text")
+  for room in seen.rooms {
+    labels = in_rooms.filter(label => is_inside(seen.place(room), label))
+    result.names.push(labels[0].words)
+    match labels[1..].map(label => label.words) {
+      [] => {}
+      ["?"] => result.asked.push(:area(room))
+      [amount] => result.marks.push(mark(:area(room), amount, none))
+      [amount, step] => result.marks.push(mark(:area(room), amount, number(step)))
+      else => panic("a room has too many labels")
+    }
+  }
+
+  expect in_rooms.all(label => seen.rooms.any(room => is_inside(seen.place(room), label)))
+  for at in 0..heads.size by 2 {
+    result.marks.push(read_arrow(seen, parts[heads[at]..heads.get(at + 2) else parts.size]))
+  }
+
+  result
+}
+
+fn mark(quantity: Quantity, amount: Str, step: Int?) -> Mark {
+  digits =
+    amount.strip_suffix(if quantity is :area(_) { " m²" } else { " m" }) else panic("wrong unit")
+  Mark { fact: Fact { quantity, value: number(digits) }, step }
+}
+
+fn read_arrow(seen: Plan, parts: [Shape]) -> Mark {
+  tips = parts.filter(shape => shape.points.size == 3).map(head => head.points[1])
+  axis: Axis = if tips[0].1 == tips[1].1 { :across } else { :down }
+  (from, to, level) = (along(axis, tips[0]), along(axis, tips[1]), along(axis.other(), tips[0]))
+
+  // Each tip is on a wall, or a dotted line joins it to one.
+  for tip in tips {
+    guide = parts.first_where(line => line.has("stroke-dasharray", "2 3") and line.points[1] == tip)
+    start = guide?.points[0] else tip
+    expect along(axis, start) == along(axis, tip) and seen.rooms.any(room => {
+      (side, wall) = (seen.place(room).side(axis), seen.place(room).side(axis.other()))
+      side.has_end(along(axis, tip)) and wall.from <= along(axis.other(), start) <= wall.to
+    })
+  }
+
+  // The labels are on the arrow, or just past the end of one that's too short for them.
+  labels = parts.filter(shape => shape.tag == "text")
+  for label in labels {
+    expect along(axis.other(), label.points[0]) == level
+    expect from < along(axis, label.points[0]) < if to - from < 100 { to + 60 } else { to }
+  }
+
+  length = Quantity.length(axis, between(seen, axis, from, to))
+  match labels.map(label => label.words) {
+    [amount] => mark(length, amount, none)
+    [step, amount] => mark(length, amount, number(step))
+    else => panic("an arrow has the wrong labels")
+  }
+}
