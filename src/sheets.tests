@@ -1,7 +1,9 @@
 import ./puzzle { Grade }
-import ./viewer { Mark }
+import ./svg { Colour }
+import ./viewer { Mark, Shape, between }
 import ./arrows
-import ./plan
+import ./facts { Quantity }
+import ./plan { Axis, Plan, Rect }
 
 // The words of each text element, in order.
 fn labels(sheet: Str) -> List<Text> {
@@ -114,11 +116,74 @@ test "values are in place on every kind of arrow" {
     found += arrows.arrange(made.drawn, made.puzzle.steps.map(step => step.found))
   }
 
-  for axis in plan.Axis.all {
+  for axis in Axis.all {
     drawn = found.filter(arrow => arrow.axis == axis)
     expect drawn.any(arrow => arrow.place is :inside(_))
     expect drawn.any(arrow => arrow.place is :near_margin)
     expect drawn.any(arrow => arrow.place is :far_margin)
     expect drawn.any(arrow => not arrow.ends.contains(arrow.label))
   }
+}
+
+// What a step's diagram marks in a colour: the tinted blocks, and the lengths that have a bar.
+fn marked(card: [Shape], colours: [Colour]) -> Set<Quantity> {
+  seen = Plan(card.filter(shape => shape.is_box(1)).map(shape => shape.bounds()))
+  var found = Set<Quantity>()
+  for shape in card {
+    if shape.is_box(0) and colours.any(colour => shape.has("fill", colour.code)) {
+      (x, y) = (shape.bounds().x, shape.bounds().y)
+      found.add(:area(Rect {
+        x: between(seen, :across, x.from, x.to),
+        y: between(seen, :down, y.from, y.to),
+      }))
+    }
+
+    // A bar stops a pixel short of each wall.
+    if shape.has("stroke-width", "3") and colours.any(colour => shape.has("stroke", colour.code)) {
+      [(left, top), (right, bottom)] = shape.points else panic("a bar has two ends")
+      (axis, from, to) = if top == bottom {
+        (Axis.across, left, right)
+      } else {
+        (Axis.down, top, bottom)
+      }
+
+      found.add(:length(axis, between(seen, axis, from - 1, to + 1)))
+    }
+  }
+
+  found
+}
+
+test "the key's cards are numbered in reading order, each with its own step's words and diagram" {
+  made = riddle.make(each(Grade.all), u64(each(0..10)), draft_count: 1)
+  page = viewer.shapes(key_sheet(made))
+  on_plan = viewer.large_plan(page)
+  badges = page.filter(shape => shape.tag == "circle" and not on_plan.has(shape))
+  expect badges.size == made.puzzle.steps.size
+  for at, badge in badges.sorted_by(badge => badge.points[0]) {
+    (card, step) = (badge.group(page), made.puzzle.steps[at])
+    words = wording.explain(made, step)
+    expect card.filter(shape => shape.tag == "text").map(shape => shape.words).join(" ")
+      == "{at + 1} {words.goal} {words.reason} {words.sum}"
+    expect Plan(card.filter(shape => shape.is_box(1)).map(shape => shape.bounds())).rooms
+      == made.drawn.rooms
+    expect marked(card, [:found, :found_tint]) == Set.of([step.found.quantity])
+    expect marked(card, [:used, :used_tint, :second_tint])
+      == Set.of(step.inputs.map(input => input.quantity))
+  }
+}
+
+test "the puzzle sheet has no words but its heading, its plan and its footer" {
+  made = riddle.make(each(Grade.all), 3, draft_count: 1)
+  page = viewer.shapes(plan_sheet(made))
+  on_plan = viewer.large_plan(page)
+  expect page
+      .filter(shape => shape.tag == "text" and not on_plan.has(shape))
+      .map(shape => shape.words)
+    == [
+      "The Missing Room Area",
+      wording.question(made),
+      wording.caption(made),
+      "Not to scale, so a ruler won't help. Every room is a rectangle. You need no fractions.",
+    ]
 }

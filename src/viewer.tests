@@ -60,7 +60,8 @@ pub fn shapes(sheet: Str) -> List<Shape> {
       points_of(tag, source).map(((x, y)) => (x + moves.sum(by => by.0), y + moves.sum(by => by.1)))
     expect points.all(((x, y)) => 0 <= x <= width and 0 <= y <= height)
     if not points.is_empty() {
-      found.push(Shape { tag, source, words: (words else "").trim(), groups, points })
+      letters = (words else "").trim().replace("&#39;", "'")
+      found.push(Shape { tag, source, words: letters, groups, points })
     }
   }
 
