@@ -72,24 +72,32 @@ pub fn make(grade: Grade, seed: u64, draft_count: Size = drafts_to_compare) -> R
 
   var rng = random.stream(seed, Int(grade))
   loop {
-    (real, best) = best_draft(grade, draft_count, edit rng)
+    (real, best) = best_draft(grade, draft_count, edit rng) else continue
     drawn = distortion.distort(real, best.clues, best.answer(), edit rng) else continue
     return Riddle(seed, real, best, drawn, name_rooms(drawn, edit rng))
   }
 }
 
-fn best_draft(grade: Grade, draft_count: Size, edit rng: Rng) -> (Plan, Puzzle) {
-  claim result.1.grade == grade and setter.is_set_on(result.0, result.1)
+// Returns the most interesting draft that keeps its grade when it's given its shortest chain.
+fn best_draft(grade: Grade, draft_count: Size, edit rng: Rng) -> (Plan, Puzzle)? {
+  claim if result is some((real, best)) { best.grade == grade and setter.is_set_on(real, best) }
 
   var drafts = List<(Plan, Puzzle)>()
   while drafts.size < draft_count {
+    invariant every draft in drafts { setter.is_set_on(draft.0, draft.1) }
+
     real = house.divide(grade.room_count, edit rng)
     if setter.set(real, grade, edit rng) is some(draft) { drafts.push((real, draft)) }
   }
 
   // Without some luck in the choice, the same few shapes of puzzle would win every time.
   scores = drafts.map(((real, draft)) => interest(real.rooms, draft) + rng.below(8))
-  drafts[scores.find_max_by(score => score) else panic("there's a draft")]
+  for at in List.filled_by(drafts.size, at => at).sorted_by(at => -scores[at]) {
+    (real, draft) = drafts[at]
+    if setter.shorten(real, draft) is some(best) and best.grade == grade { return (real, best) }
+  }
+
+  none
 }
 
 // A good puzzle mixes the rules and needs every room. A dull one adds up room after room, works

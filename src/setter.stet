@@ -3,6 +3,7 @@ import random { Rng }
 import ./facts { Fact, Quantity, side_of }
 import ./plan { Axis, Plan }
 import ./puzzle { Grade, Puzzle }
+import ./shortest
 import ./solver { Solver }
 import ./chain
 import ./soundness { fits }
@@ -28,6 +29,16 @@ pub fn set(real: Plan, grade: Grade, edit rng: Rng) -> Puzzle? {
     .filter_map(room => pare_down(search, measurements, :area(room)))
     .filter(candidate => candidate.grade == grade)
     .max_by(candidate => candidate.steps.size)
+}
+
+// Gives a draft its shortest chain, which may lower its grade. Returns none if that's too short for
+// any grade.
+pub fn shorten(real: Plan, draft: Puzzle) -> Puzzle? {
+  claim if result is some(made) and is_set_on(real, draft) { is_set_on(real, made) }
+
+  unknown = draft.answer().quantity
+  steps = shortest.chain_under(draft.steps.size, real.rooms, draft.clues, unknown) else return draft
+  Puzzle.of(draft.clues, steps)
 }
 
 // Returns every measurement that could be a clue, in the order to try erasing them. Lengths go

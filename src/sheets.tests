@@ -110,7 +110,7 @@ test "each value is in its room or on its arrow, with its step's number" (grade:
 test "values are in place on every kind of arrow" {
   set_time_limit(120s)
   var found = List<arrows.Arrow>()
-  for seed in 0..40 {
+  for seed in 0..120 {
     made = riddle.make(if seed % 2 == 0 { :hard } else { :fiendish }, u64(seed), draft_count: 1)
     expect_values_in_place(made)
     found += arrows.arrange(made.drawn, made.puzzle.steps.map(step => step.found))

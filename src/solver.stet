@@ -6,9 +6,11 @@ import ./plan { Rect }
 
 pub type Solver { by_input: Map<Quantity, List<Inference>> }
 
-pub fn Solver.new(rooms: [Rect]) -> Solver {
+pub fn Solver.new(rooms: [Rect]) -> Solver { Solver.of(inferences.all(rooms)) }
+
+pub fn Solver.of(allowed: [Inference]) -> Solver {
   var by_input = Map<Quantity, List<Inference>>()
-  for inference in inferences.all(rooms) {
+  for inference in allowed {
     for input in inference.inputs { by_input.get_or_insert(input, []).push(inference) }
   }
 
@@ -21,7 +23,7 @@ data Candidate { step: Step, trail: List<Size>, effort: Int }
 
 // This is Dijkstra's search: it always takes the step with the fewest steps behind it. It keeps
 // only one trail for each fact, so it can miss a shorter chain in which two longer trails share
-// steps.
+// steps. shortest.stet finds those.
 pub fn Solver.solve(self, clues: [Fact], unknown: Quantity) -> List<Step>? {
   claim if result is some(steps) { steps.last()?.found.quantity == unknown }
 
@@ -38,6 +40,25 @@ pub fn Solver.solve(self, clues: [Fact], unknown: Quantity) -> List<Step>? {
   }
 
   none
+}
+
+// Returns every inference that could be a step of some chain from these clues.
+pub fn Solver.possible_inferences(self, clues: [Fact]) -> List<Inference> {
+  var known = Map<Quantity, Fact>(), waiting = copy clues, possible = List<Inference>()
+  while waiting.pop() is some(fact) {
+    if known.has(fact.quantity) { continue }
+    known[fact.quantity] = fact
+    uses = @by_input.get(fact.quantity) else continue
+    for inference in uses {
+      inputs = inference.inputs.filter_map(input => known.get(input))
+      if inputs.size < inference.inputs.size { continue }
+      value = work_out(inference.rule, inputs) else continue
+      possible.push(inference)
+      waiting.push(Fact { quantity: inference.output, value })
+    }
+  }
+
+  possible
 }
 
 fn is_better(a: Candidate, b: Candidate) -> Bool {
