@@ -92,3 +92,20 @@ test "hard riddle 17 passes over a draft that a shortcut makes medium" {
   expect made.puzzle.steps.size >= 10
   expect_the_shortest_key(made)
 }
+
+test "no chain at all reaches the answer with a clue left out" {
+  set_time_limit(120s)
+  made = make(each(Grade.all), u64(each(0..5)), draft_count: 1)
+  for spared in made.puzzle.clues {
+    others = made.puzzle.clues.filter(clue => clue != spared)
+    expect not model.has_chain_within(1000, made.drawn.rooms, others, made.puzzle.answer().quantity)
+  }
+}
+
+test "a room that's drawn larger has a grander name, whatever its real size" {
+  made = make(each(Grade.all), u64(each(0..5)), draft_count: 1)
+  by_name = made.drawn.rooms.sorted_by(
+    room => room_names.find(made.name_of(room)) else panic("it's listed")
+  )
+  expect by_name.map(room => made.drawn.place(room).area()).is_sorted()
+}
