@@ -18,6 +18,7 @@
 - A clue is a room's area, a room's side, or a length along an outer wall.
 - The solver can't find the answer with any one clue left out.
 - A ratio of areas to lengths is used only where the shared side isn't whole. Otherwise the key takes the two plain steps, and both count toward the grade.
-- The solver uses only rectangles made of whole rooms. A reader who extends a wall, or uses fractions, may find a shorter way.
+- A ratio compares two rectangles only if they don't overlap, or one is part of the other. In a ratio among four areas, the second pair doesn't overlap the first.
+- The solver uses only rectangles made of whole rooms. Within these limits the key is as short as it can be, but a reader who extends a wall, or uses fractions, may find a shorter way.
 - The area of several rooms together appears in its step of the key, and not on the key's large plan.
 - Rooms are named by how large they're drawn, so a name gives nothing away.

@@ -29,22 +29,28 @@ Each step uses one of these:
 
 ## What's proved, checked and tested
 
-**Checked on every run** (src/chain.stet, src/distortion.stet):
+**Checked on every run** (src/chain.stet, src/ruler.stet):
 
 - Every step is in whole numbers, and uses only clues and earlier steps.
 - Every clue is used, and every step leads to the answer.
-- Measuring the unknown room misses the answer by more than a tenth, whether the scale is taken from one clue or from a given width and depth.
+- Measuring the unknown room misses the answer by more than a tenth, whether the scale is taken from one clue or from a given width and depth. Other ways of measuring, such as averaging several scales, aren't covered.
 
-**Proved:**
+**Proved** of every riddle (src/riddle.stet):
 
-- No puzzle can be made without passing the first two checks.
-- A puzzle has at most one answer. However its walls are placed, even at fractions of a metre, if the clues are true then so is the result of every step (src/soundness.stet).
-- In the distorted plan, the same walls line up and the same rooms touch as in the real one.
-- A riddle has the grade that was asked for, and that grade goes by the number of steps in its key.
+- It has passed those three checks, and the ruler check accepts exactly the drawings that miss by more than a tenth.
+- Its clues, its key and its drawing all come from one house. Every clue and every step's result is true of that house, so there is an answer.
+- There's no other answer. However the walls are placed, even at fractions of a metre, if the clues are true then so is the result of every step (src/soundness.stet).
+- The unknown is the area of one of the drawn rooms, and no clue gives it.
+- In the distorted plan, the same walls line up and the same rooms touch as in that house.
+- It has the grade and the number that were asked for, and that grade goes by the number of steps in its key.
+
+The proofs stop at a riddle's walls, clues and steps, before they become words and pictures. They treat a house as rectangles between numbered walls, and say nothing of a run that panics or never ends.
 
 **Only tested:**
 
-- The rooms fill the house, and the clues are true of it, so that there is an answer.
-- The pictures and the words show the puzzle's own rooms, clues and steps.
-- Solving the finished puzzle again finds no shorter chain. The search isn't exhaustive, so a shorter one may exist.
-- A run finishes. A fiendish riddle takes about a second.
+- The rooms fill the house and don't overlap, and walls that line up are joined.
+- The words name the right rooms. A reader who knows only where each room is rebuilds every clue and step from the printed text (src/reader.tests).
+- The pictures show the riddle's own rooms. Each value is in its room or on its arrow with its step's number, and each diagram marks its step's facts. That's read back from the SVG (src/viewer.tests).
+- No shorter chain exists under the rules above, within the limits in NOTES.md, and no clue can be spared. A separate search that tries every chain agrees at each grade (src/model.tests).
+- The grades' boundaries are those in the table.
+- A run finishes. A fiendish riddle usually takes under a second.
