@@ -1,5 +1,6 @@
-import ./facts { Fact }
+import ./facts { Fact, Quantity }
 import ./model
+import ./plan { Axis }
 
 test "a seed always makes the same riddle, and the next seed another" {
   grade = each(Grade.all)
@@ -59,6 +60,36 @@ test "scaling the drawing misses the answer by more than a tenth" (grade: Grade,
 test "hard riddle 258, whose Kitchen once gave a miss of exactly a tenth" {
   set_time_limit(120s)
   expect_a_ruler_to_miss(make(:hard, 258))
+}
+
+fn pixels(made: Riddle, quantity: Quantity) -> F64 { F64(facts.size_on(made.drawn, quantity)) }
+
+// Measures the unknown by the scale of all the given areas together.
+fn guess_from_areas(made: Riddle) -> F64 {
+  areas = made.puzzle.clues.filter(clue => clue.quantity is :area(_))
+  scale = areas.sum(clue => F64(clue.value)) / areas.sum(clue => pixels(made, clue.quantity))
+  scale * pixels(made, made.puzzle.answer().quantity)
+}
+
+// Measures one side of the unknown to the nearest metre, by the scale of a given length.
+fn rounded_side(made: Riddle, axis: Axis, given: Fact) -> F64 {
+  :area(room) = made.puzzle.answer().quantity else panic("the unknown is an area")
+  (
+    pixels(made, facts.side_of(room, axis)) * F64(given.value) / pixels(made, given.quantity)
+  ).round()
+}
+
+test "the scale of easy riddle 26's given areas together doesn't give its answer" {
+  made = make(:easy, 26)
+  expect guess_from_areas(made).round() != F64(made.puzzle.answer().value)
+}
+
+test "measuring easy riddle 92 to the nearest metre doesn't give its answer" {
+  made = make(:easy, 92)
+  for given in made.puzzle.clues.filter(clue => clue.quantity is :length(_, _)) {
+    expect rounded_side(made, :across, given) * rounded_side(made, :down, given)
+      != F64(made.puzzle.answer().value)
+  }
 }
 
 // The model has to find a chain as long as the key, so it can't pass by finding nothing.
