@@ -92,6 +92,22 @@ test "measuring easy riddle 92 to the nearest metre doesn't give its answer" {
   }
 }
 
+test "averaged scales miss by a tenth, and rounded sides miss too" (grade: Grade, seed: u64) {
+  set_time_limit(120s)
+  made = make(grade, seed, draft_count: 1)
+  answer = F64(made.puzzle.answer().value)
+  lengths = made.puzzle.clues.filter(clue => clue.quantity is :length(_, _))
+  if lengths.size < made.puzzle.clues.size {
+    expect (guess_from_areas(made) - answer).abs() > answer / 10.0
+  }
+
+  for a in lengths {
+    for b in lengths {
+      expect rounded_side(made, :across, a) * rounded_side(made, :down, b) != answer
+    }
+  }
+}
+
 // The model has to find a chain as long as the key, so it can't pass by finding nothing.
 fn expect_the_shortest_key(made: Riddle) {
   (rooms, clues, unknown) = (made.drawn.rooms, made.puzzle.clues, made.puzzle.answer().quantity)

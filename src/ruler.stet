@@ -13,26 +13,56 @@ spec fn reading(drawn: Plan, fact: Fact) -> Int {
   }
 }
 
+type Miss = too_small | too_large
+
 // If `pixels` of the drawing stand for `metres`, both squared, then the unknown comes out at under
 // 90% of the answer, or over 110%.
-spec fn is_far_off(drawn: Plan, answer: Fact, metres: Int, pixels: Int) -> Bool {
-  100 * reading(drawn, answer) * metres < 90 * answer.value * pixels
-    or 100 * reading(drawn, answer) * metres > 110 * answer.value * pixels
+spec fn is_far_off(miss: Miss, drawn: Plan, answer: Fact, metres: Int, pixels: Int) -> Bool {
+  match miss {
+    :too_small => 100 * reading(drawn, answer) * metres < 90 * answer.value * pixels
+    :too_large => 100 * reading(drawn, answer) * metres > 110 * answer.value * pixels
+  }
 }
 
 // The scale may come from one area, from one length, or from a width and a depth.
-pub spec fn misleads(drawn: Plan, clues: [Fact], answer: Fact) -> Bool {
+spec fn every_scale_gives(miss: Miss, drawn: Plan, clues: [Fact], answer: Fact) -> Bool {
   every a in clues {
     if a.quantity is :area(_) {
-      is_far_off(drawn, answer, a.value, reading(drawn, a))
+      is_far_off(miss, drawn, answer, a.value, reading(drawn, a))
     } else {
       every b in clues {
         if a == b or (a.quantity is :length(:across, _) and b.quantity is :length(:down, _)) {
-          is_far_off(drawn, answer, a.value * b.value, reading(drawn, a) * reading(drawn, b))
+          is_far_off(miss, drawn, answer, a.value * b.value, reading(drawn, a) * reading(drawn, b))
         }
       }
     }
   }
+}
+
+// The scales all err the same way, so any average of them is as far off.
+pub spec fn misleads(drawn: Plan, clues: [Fact], answer: Fact) -> Bool {
+  not rounds_to_answer(drawn, clues, answer)
+    and (every_scale_gives(:too_small, drawn, clues, answer)
+      or every_scale_gives(:too_large, drawn, clues, answer))
+}
+
+// Whether measuring the unknown's sides to the nearest metre can give the answer.
+fn rounds_to_answer(drawn: Plan, clues: [Fact], answer: Fact) -> Bool {
+  :area(room) = answer.quantity else panic("the unknown is an area")
+  (x, y) = (drawn.place(room).x.length(), drawn.place(room).y.length())
+  not every width in 1..=answer.value {
+    not (answer.value % width == 0
+      and can_round_to(width, x, drawn, clues)
+      and can_round_to(answer.value / width, y, drawn, clues))
+  }
+}
+
+// Whether some given length's scale puts `pixels` within half a metre of `metres`.
+fn can_round_to(metres: Int, pixels: Int, drawn: Plan, clues: [Fact]) -> Bool {
+  clues.any(clue => {
+    given = facts.size_on(drawn, clue.quantity)
+    clue.quantity is :length(_, _) and 2 * (pixels * clue.value - metres * given).abs() <= given
+  })
 }
 
 // Whether measuring the unknown misses the answer by more than a tenth, whichever clues are used to
@@ -52,7 +82,9 @@ pub fn is_fooled(drawn: Plan, clues: [Fact], answer: Fact) -> Bool {
 }
 
 fn misses(drawn: Plan, answer: Fact, metres: Int, pixels: Int) -> Bool {
-  claim result == is_far_off(drawn, answer, metres, pixels)
+  claim result
+    == (is_far_off(:too_small, drawn, answer, metres, pixels)
+      or is_far_off(:too_large, drawn, answer, metres, pixels))
 
   guess = facts.size_on(drawn, answer.quantity) * metres
   truth = answer.value * pixels
