@@ -33,11 +33,12 @@ Each step uses one of these:
 
 - Every step is in whole numbers, and uses only clues and earlier steps.
 - Every clue is used, and every step leads to the answer.
-- Measuring the unknown room misses the answer by more than a tenth, whether the scale is taken from one clue or from a given width and depth. Other ways of measuring, such as averaging several scales, aren't covered.
+- Measuring the unknown room misses the answer by more than a tenth, whether the scale is taken from one clue or from a given width and depth. Those scales all err the same way, so an average of them misses too.
+- Measuring its sides to the nearest metre, by the scale of any given lengths, doesn't give the answer, though it may come close. Other ways of guessing, such as rounding by an area's scale or measuring after some of the steps, aren't covered.
 
 **Proved** of every riddle (src/riddle.stet):
 
-- It has passed those three checks, and the ruler check accepts exactly the drawings that miss by more than a tenth.
+- It has passed those four checks, and the check of the scales accepts exactly the drawings where they all miss the same way by more than a tenth. The check of rounded sides is only tested.
 - Its clues, its key and its drawing all come from one house. Every clue and every step's result is true of that house, so there is an answer.
 - There's no other answer. However the walls are placed, even at fractions of a metre, if the clues are true then so is the result of every step (src/soundness.stet).
 - The unknown is the area of one of the drawn rooms, and no clue gives it.

@@ -49,12 +49,16 @@ pub spec fn misleads(drawn: Plan, clues: [Fact], answer: Fact) -> Bool {
 // Whether measuring the unknown's sides to the nearest metre can give the answer.
 fn rounds_to_answer(drawn: Plan, clues: [Fact], answer: Fact) -> Bool {
   :area(room) = answer.quantity else panic("the unknown is an area")
-  (x, y) = (drawn.place(room).x.length(), drawn.place(room).y.length())
-  not every width in 1..=answer.value {
-    not (answer.value % width == 0
-      and can_round_to(width, x, drawn, clues)
-      and can_round_to(answer.value / width, y, drawn, clues))
+  placed = drawn.place(room)
+  for width in 1..=answer.value {
+    if answer.value % width == 0
+        and can_round_to(width, placed.x.length(), drawn, clues)
+        and can_round_to(answer.value / width, placed.y.length(), drawn, clues) {
+      return true
+    }
   }
+
+  false
 }
 
 // Whether some given length's scale puts `pixels` within half a metre of `metres`.
@@ -65,28 +69,34 @@ fn can_round_to(metres: Int, pixels: Int, drawn: Plan, clues: [Fact]) -> Bool {
   })
 }
 
-// Whether measuring the unknown misses the answer by more than a tenth, whichever clues are used to
-// work out the scale.
+// Whether measuring the unknown misses the answer, whichever clues are used to work out the scale.
 pub fn is_fooled(drawn: Plan, clues: [Fact], answer: Fact) -> Bool {
   claim result == misleads(drawn, clues, answer)
 
+  (always_misses(:too_small, drawn, clues, answer)
+      or always_misses(:too_large, drawn, clues, answer))
+    and not rounds_to_answer(drawn, clues, answer)
+}
+
+fn always_misses(miss: Miss, drawn: Plan, clues: [Fact], answer: Fact) -> Bool {
+  claim result == every_scale_gives(miss, drawn, clues, answer)
+
   clues.all(clue => match clue.quantity {
-    :area(_) => misses(drawn, answer, clue.value, facts.size_on(drawn, clue.quantity))
+    :area(_) => misses(miss, drawn, answer, clue.value, facts.size_on(drawn, clue.quantity))
     :length(axis, _) => clues.all(other => {
       is_crosswise = other.quantity is :length(along, _) and along != axis
       if other != clue and not is_crosswise { return true }
       pixels = facts.size_on(drawn, clue.quantity) * facts.size_on(drawn, other.quantity)
-      misses(drawn, answer, clue.value * other.value, pixels)
+      misses(miss, drawn, answer, clue.value * other.value, pixels)
     })
   })
 }
 
-fn misses(drawn: Plan, answer: Fact, metres: Int, pixels: Int) -> Bool {
-  claim result
-    == (is_far_off(:too_small, drawn, answer, metres, pixels)
-      or is_far_off(:too_large, drawn, answer, metres, pixels))
+fn misses(miss: Miss, drawn: Plan, answer: Fact, metres: Int, pixels: Int) -> Bool {
+  claim result == is_far_off(miss, drawn, answer, metres, pixels)
 
   guess = facts.size_on(drawn, answer.quantity) * metres
   truth = answer.value * pixels
-  10 * (guess - truth).abs() > truth
+  error = if miss is :too_large { guess - truth } else { truth - guess }
+  10 * error > truth
 }

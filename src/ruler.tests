@@ -16,3 +16,16 @@ test "a drawing that's within a tenth of the truth doesn't fool a ruler" {
 test "stretching all of one axis doesn't fool a ruler" {
   expect not is_fooled(drawn_with(100), [width(0, 1, 4), depth(0, 1, 10)], area(1, 0, 2, 1, 100))
 }
+
+test "two scales that err in opposite ways don't fool a ruler" {
+  // The width's scale gives 50 m², and the area's gives 100 m².
+  clues = [width(0, 1, 4), area(0, 0, 1, 1, 40)]
+  expect not is_fooled(drawn_with(100), clues, area(1, 0, 2, 1, 75))
+  expect is_fooled(drawn_with(100), clues, area(1, 0, 2, 1, each(45, 112)))
+}
+
+test "sides that round to the answer don't fool a ruler, and a half may round either way" {
+  (clue, answer) = (width(0, 1, 4), area(1, 0, 2, 1, 15))
+  expect not is_fooled(drawn_with(each(25, 26, 34, 35)), [clue], answer)
+  expect is_fooled(drawn_with(each(24, 36)), [clue], answer)
+}
