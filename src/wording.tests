@@ -31,6 +31,14 @@ test "a length that no block has is named by its walls" {
     == "the distance between the Den's right wall and the Study's right wall"
 }
 
+test "a ratio says where a length came from, if it was found under another name" {
+  made = riddle.make(:easy, 21)
+  [first, second, _] = made.puzzle.steps else panic("it takes three steps")
+  expect first.found.value == 6 and second.rule is :scale and second.inputs.has(first.found)
+  room = explain(made, first).goal.trim_prefix("The depth of ")
+  expect explain(made, second).reason.contains("6 m deep (like {room})")
+}
+
 fn number(word: Str) -> Int { word.to_int() else panic("not a whole number") }
 
 test "every printed sum is right, and stays whole from left to right" {
