@@ -5,10 +5,7 @@ import ./facts { Fact, Quantity }
 import ./plan { Axis, Rect, Span, rect }
 import ./riddle { Riddle }
 
-// `words` is how the fact's quantity was named when the reader learned it.
-data Learned { fact: Fact, words: Text }
-
-pub type Reader { rooms: Map<Text, Rect>, known: List<Learned> = [] }
+pub type Reader { rooms: Map<Text, Rect>, known: Map<Text, Fact> = Map() }
 
 pub fn Reader.new(made: Riddle) -> Reader {
   var rooms = Map<Text, Rect>()
@@ -89,19 +86,13 @@ pub fn Reader.learn(edit self, words: Str, amount: Str) -> Fact {
   [number, unit] = blanks("_ _", amount) else panic("not an amount: {amount}")
   expect unit == if quantity is :area(_) { "m²" } else { "m" }
   fact = Fact { quantity, value: number.to_int() else panic("not a whole number: {number}") }
-  @known.push(Learned { fact, words })
+  @known[words] = fact
   fact
 }
 
-fn Reader.learned(self, words: Str) -> Learned {
-  @known.first_where(known => known.fact.quantity == @quantity(words))
-    else panic("{words} isn't known yet")
-}
-
-// A reader looks a fact up by the name that it was given before.
+// A reader can only look a fact up by the name that it was given before.
 fn Reader.recall(self, words: Str) -> Fact {
-  expect @learned(words).words == words
-  @learned(words).fact
+  @known.get(words) else panic("{words} isn't known yet")
 }
 
 // Reads "4 m deep" or "4 m deep (like the Den)", said of the named block.
@@ -114,9 +105,21 @@ fn Reader.side(self, name: Str, phrase: Str) -> Fact {
   side
 }
 
+// Recalls a measurement of the named block, unless the next of `notes` says where it comes from.
+fn Reader.look_up(self, noun: Str, name: Str, edit notes: List<Text>) -> Fact {
+  if noun == "area" or notes.is_empty() or not notes[0].starts_with("{name} is ") {
+    return @recall("the {noun} of {name}")
+  }
+
+  side = @side(name, notes.remove(0).trim_prefix("{name} is "))
+  expect side.quantity == @quantity("the {noun} of {name}")
+  side
+}
+
 // Returns the three facts of a ratio, and what they lead to.
 fn Reader.proportion(self, reason: Str) -> (List<Fact>, Quantity) {
-  (sentence, alongside) = reason.trim_suffix(".").cut_text(". ")
+  var notes = reason.trim_suffix(".").split_text(". ").map(note => Text(note))
+  sentence = notes.remove(0)
   [a, b, equally, sought, given, ratio] = blanks(
     "_ and _ are equally _, so their _s are in the ratio of their _s, _",
     sentence,
@@ -131,13 +134,17 @@ fn Reader.proportion(self, reason: Str) -> (List<Fact>, Quantity) {
   expect @quantity("the {shared_side} of {a}") == @quantity("the {shared_side} of {b}")
   expect Set.of([sought, given]) == Set.of([Text("area"), Text(other_side)])
 
-  var inputs = [a, b].map(name => @learned("the {given} of {name}").fact)
+  var inputs = [a, b].map(name => @look_up(given, name, edit notes))
   (x, y) = (inputs[0].value, inputs[1].value)
   common = x.gcd(y)
   expect ratio == if common == 1 { "{x} : {y}" } else { "{x} : {y} = {x / common} : {y / common}" }
-  some(second_sentence) = alongside
-    else return (inputs + [@learned("the {sought} of {a}").fact], @quantity("the {sought} of {b}"))
+  if not notes.any(note => note.contains(" run alongside ")) {
+    inputs.push(@look_up(sought, a, edit notes))
+    expect notes.is_empty()
+    return (inputs, @quantity("the {sought} of {b}"))
+  }
 
+  [second_sentence] = notes else panic("not a reason: {reason}")
   [c, d] = blanks(
     "_ and _ run alongside them, so their areas are in the same ratio",
     second_sentence,
