@@ -90,14 +90,22 @@ fn proportion_reason(made: Riddle, step: Step) -> Text {
   var ratio = "{step.inputs[0].value} : {step.inputs[1].value}"
   if from != step.inputs[0].value { ratio += " = {from} : {to}" }
 
-  equal = "{names[0]} and {names[1]} are equally {adjective(common)}"
-  if step.inputs[0].quantity is :length(_, _) {
-    return "{equal}, so their areas are in the ratio of their {sides}, {ratio}"
+  is_from_sides = step.inputs[0].quantity is :length(_, _)
+  (sought, given) = if is_from_sides { ("areas", sides[..]) } else { (sides[..], "areas") }
+  var reason = "{names[0]} and {names[1]} are equally {adjective(common)}, "
+  reason += "so their {sought} are in the ratio of their {given}, {ratio}"
+  if blocks.size == 4 {
+    return "{reason}. {capitalized(names[2])} and {names[3]} run alongside them, so their areas are in the same ratio"
   }
 
-  reason = "{equal}, so their {sides} are in the ratio of their areas, {ratio}"
-  if blocks.size == 2 { return reason }
-  "{reason}. {capitalized(names[2])} and {names[3]} run alongside them, so their areas are in the same ratio"
+  // The lengths come in the same order as their blocks.
+  for at, side in step.inputs.filter(input => input.quantity is :length(_, _)) {
+    if owner(made, common.other(), blocks[at].side(common.other())) != blocks[at] {
+      reason += ". {capitalized(names[at])} is {side_phrase(made, blocks[at], side)}"
+    }
+  }
+
+  reason
 }
 
 fn reason_for(made: Riddle, step: Step) -> Text {
