@@ -187,3 +187,14 @@ test "the puzzle sheet has no words but its heading, its plan and its footer" {
       "Not to scale, so a ruler won't help. Every room is a rectangle. You need no fractions.",
     ]
 }
+
+test "no dotted line strikes through an area in the key of easy riddle 127" {
+  page = viewer.large_plan(viewer.shapes(key_sheet(riddle.make(:easy, 127))))
+  for guide in page.filter(shape => shape.has("stroke-dasharray", "2 3")) {
+    [(left, top), (right, bottom)] = guide.points.sorted() else panic("a guide has two ends")
+    for area in page.filter(shape => shape.words.ends_with(" m²")) {
+      (x, y) = area.points[0]
+      expect not (left - 24 < x < right + 24 and top - 7 < y < bottom + 7)
+    }
+  }
+}
