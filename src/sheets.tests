@@ -198,3 +198,10 @@ test "no dotted line strikes through an area in the key of easy riddle 127" {
     }
   }
 }
+
+test "every label on both sheets can be read" {
+  set_time_limit(120s)
+  made = riddle.make(each(Grade.all), u64(each(0..60)), draft_count: 1)
+  viewer.expect_legible(plan_sheet(made))
+  viewer.expect_legible(key_sheet(made))
+}

@@ -171,3 +171,72 @@ fn read_arrow(seen: Plan, parts: [Shape]) -> Mark {
     else => panic("an arrow has the wrong labels")
   }
 }
+
+// About how wide a letter is in Helvetica, in hundredths of the font's size.
+table letter_width(letter: Char) -> Int {
+  ' ' or '.' or ',' or ':' or 'i' or 'l' or 't' or 'f' => 28
+  'r' or '²' or '-' or '(' or ')' => 34
+  'm' or 'M' or 'W'               => 88
+  'w' or 'A'..='Z'                => 72
+  else                            => 56
+}
+
+// The box around a disc or some words.
+fn Shape.ink(self) -> Rect {
+  (x, y) = @points[0]
+  if @tag == "circle" {
+    radius = number(attribute(@source, "r"))
+    return rect(x - radius, y - radius, x + radius, y + radius)
+  }
+
+  size = number(attribute(@source, "font-size"))
+  weight = if @has("font-weight", "bold") { 106 } else { 100 }
+  width = @words.char_list().sum(letter => letter_width(letter)) * size * weight / 10_000
+  left = match attribute(@source, "text-anchor") {
+    "start" => x
+    "end" => x - width
+    else => x - width / 2
+  }
+
+  rect(left, y - size * 2 / 5, left + width, y + size * 2 / 5)
+}
+
+// Whether a line, or the border of a box, runs through a label's ink.
+fn Shape.crosses(self, ink: Rect) -> Bool {
+  if @tag == "rect" {
+    return @bounds().overlaps(ink) and not @bounds().contains(ink)
+  }
+
+  xs = @points.map(point => point.0).sorted()
+  ys = @points.map(point => point.1).sorted()
+  ink.x.from < xs[xs.size - 1]
+    and xs[0] < ink.x.to
+    and ink.y.from < ys[ys.size - 1]
+    and ys[0] < ink.y.to
+}
+
+// Every label is on the page, in another colour than its ground, and nothing else runs over it.
+pub fn expect_legible(sheet: Str) {
+  page = shapes(sheet)
+  var inked = List<Rect>()
+  for at, label in page {
+    if label.tag != "text" and label.tag != "circle" { continue }
+    ink = label.ink()
+    is_on_disc = label.tag == "text" and page[at - 1].tag == "circle"
+    ground = if is_on_disc {
+      at - 1
+    } else {
+      page.find_last_where(
+        box => box.tag == "rect" and not box.has("fill", "none") and box.bounds().contains(ink)
+      ) else panic("{label.words} runs off the page")
+    }
+
+    expect ground < at and not page[ground].has("fill", attribute(label.source, "fill"))
+    if is_on_disc { continue }
+    expect not page.any(
+      shape => (shape.tag == "rect" or shape.tag == "polyline") and shape.crosses(ink)
+    )
+    expect not inked.any(other => other.overlaps(ink))
+    inked.push(ink)
+  }
+}
