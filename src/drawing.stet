@@ -14,8 +14,17 @@ pub data Figure { size: Point, content: Html }
 // How far a label can stick out beyond its arrow's line.
 const overhang = 22
 
+const badge_radius = 9
+
+// Words or a badge. Dotted lines stay `reach` away from its centre.
+data Label { centre: Point, reach: Point, content: Html }
+
 pub fn point(axis: Axis, along: Int, level: Int) -> Point {
   if axis is :across { Point { x: along, y: level } } else { Point { x: level, y: along } }
+}
+
+fn coordinate(axis: Axis, at: Point) -> Int {
+  if axis is :across { at.x } else { at.y }
 }
 
 pub fn block(placed: Rect, fill: Colour?, border: Int) -> Html {
@@ -26,7 +35,18 @@ pub fn block(placed: Rect, fill: Colour?, border: Int) -> Html {
 // A step's number, in a disc.
 pub fn badge(centre: Point, step_index: Size) -> Html {
   number = svg.text(centre, "{step_index + 1}", Font { size: 11, colour: :paper, is_bold: true })
-  Html.join([svg.disc(centre, 9, :found), number])
+  Html.join([svg.disc(centre, badge_radius, :found), number])
+}
+
+fn badge_label(centre: Point, step_index: Size) -> Label {
+  reach = Point { x: badge_radius + 2, y: badge_radius + 2 }
+  Label { centre, reach, content: badge(centre, step_index) }
+}
+
+// A letter is about six tenths as wide as its font's size.
+fn text_label(centre: Point, words: Str, font: Font) -> Label {
+  reach = Point { x: words.char_count() * font.size * 3 / 10 + 2, y: font.size / 2 + 2 }
+  Label { centre, reach, content: svg.text(centre, words, font) }
 }
 
 fn step_finding(steps: [Step], quantity: Quantity) -> Size? {
@@ -38,9 +58,22 @@ pub fn floor_plan(made: Riddle, steps: [Step]) -> Figure {
   given = arrows.arrange(made.drawn, made.puzzle.clues)
   lengths = arrows.arrange(made.drawn, steps.map(step => step.found), given)
   house = made.drawn.place(made.drawn.outline())
-  var parts = made.drawn.rooms.map(room => labelled_room(made, room, lengths, steps))
+  var parts = List<Html>(), labels = lengths.flat_map(arrow => arrow_labels(arrow, steps))
+  for room in made.drawn.rooms {
+    is_unknown = made.puzzle.answer().quantity == :area(room)
+    parts.push(block(made.drawn.place(room), if is_unknown { :unknown } else { :floor }, 2))
+    for label in room_labels(made, room, lengths, steps) {
+      parts.push(label.content)
+      labels.push(label)
+    }
+  }
+
   parts.push(block(house, none, 5))
-  for arrow in lengths { parts.push(labelled_arrow(arrow, steps)) }
+  for arrow in lengths {
+    is_found = step_finding(steps, arrow.fact.quantity) is not none
+    parts.push(arrow_lines(arrow, is_found, labels))
+    parts += arrow_labels(arrow, steps).map(label => label.content)
+  }
 
   var corners: List<Point> = [Point { x: 0, y: 0 }, Point { x: house.x.to, y: house.y.to }]
   for arrow in lengths { corners.push(point(arrow.axis, arrow.label.to, arrow.level)) }
@@ -59,7 +92,7 @@ fn framed(content: Html, corners: [Point]) -> Figure {
   Figure { size, content: svg.moved(origin, content) }
 }
 
-fn labelled_room(made: Riddle, room: Rect, lengths: [Arrow], steps: [Step]) -> Html {
+fn room_labels(made: Riddle, room: Rect, lengths: [Arrow], steps: [Step]) -> List<Label> {
   placed = made.drawn.place(room)
   var x = (placed.x.from + placed.x.to) / 2, y = (placed.y.from + placed.y.to) / 2
   for arrow in lengths {
@@ -67,48 +100,47 @@ fn labelled_room(made: Riddle, room: Rect, lengths: [Arrow], steps: [Step]) -> H
     if arrow.axis is :across { y += 5 } else { x += 20 }
   }
 
-  is_unknown = made.puzzle.answer().quantity == :area(room)
-  var picture = block(placed, if is_unknown { :unknown } else { :floor }, 2)
-  picture.add(svg.text(Point { x, y: y - 14 }, made.name_of(room), Font {
-    size: 12,
-    colour: :grey,
-  }))
-
+  var labels: List<Label> = [
+    text_label(Point { x, y: y - 14 }, made.name_of(room), Font { size: 12, colour: :grey }),
+  ]
   if made.puzzle.clues.first_where(clue => clue.quantity == :area(room)) is some(area) {
-    picture.add(svg.text(Point { x, y: y + 8 }, wording.amount(area), Font { size: 19 }))
+    labels.push(text_label(Point { x, y: y + 8 }, wording.amount(area), Font { size: 19 }))
   } else if step_finding(steps, :area(room)) is some(index) {
     font = Font { size: 19, colour: :found, is_bold: true }
-    picture.add(svg.text(Point { x, y: y + 8 }, wording.amount(steps[index].found), font))
-    picture.add(badge(Point { x, y: y + 28 }, index))
-  } else if is_unknown {
-    picture.add(svg.text(Point { x, y: y + 11 }, "?", Font { size: 28, is_bold: true }))
+    labels.push(text_label(Point { x, y: y + 8 }, wording.amount(steps[index].found), font))
+    labels.push(badge_label(Point { x, y: y + 28 }, index))
+  } else if made.puzzle.answer().quantity == :area(room) {
+    labels.push(text_label(Point { x, y: y + 11 }, "?", Font { size: 28, is_bold: true }))
   }
 
-  picture
+  labels
 }
 
-fn labelled_arrow(arrow: Arrow, steps: [Step]) -> Html {
+fn arrow_labels(arrow: Arrow, steps: [Step]) -> List<Label> {
   (axis, level) = (arrow.axis, arrow.level)
   middle = (arrow.label.from + arrow.label.to) / 2
   amount = wording.amount(arrow.fact)
-  if step_finding(steps, arrow.fact.quantity) is some(index) {
-    font = Font { size: 16, colour: :found, is_bold: true }
-    return Html.join([
-      arrow_lines(arrow, :found, clearance: arrow.label.length() / 2 - 2),
-      badge(point(axis, arrow.label.from + 14, level), index),
-      svg.text(point(axis, middle + 10, level), amount, font),
-    ])
-  }
-
-  Html.join([
-    arrow_lines(arrow, :ink, clearance: if axis is :across { 22 } else { 12 }),
-    svg.text(point(axis, middle, level), amount, Font { size: 16 }),
-  ])
+  index = step_finding(steps, arrow.fact.quantity)
+    else return [text_label(point(axis, middle, level), amount, Font { size: 16 })]
+  font = Font { size: 16, colour: :found, is_bold: true }
+  [
+    badge_label(point(axis, arrow.label.from + 14, level), index),
+    text_label(point(axis, middle + 10, level), amount, font),
+  ]
 }
 
-// Draws the two halves of an arrow, which stop `clearance` short of the middle of its label.
-fn arrow_lines(arrow: Arrow, colour: Colour, clearance: Int) -> Html {
+// Draws the two halves of an arrow, which stop short of its label.
+fn arrow_lines(arrow: Arrow, is_found: Bool, labels: [Label]) -> Html {
   (axis, level, ends) = (arrow.axis, arrow.level, arrow.ends)
+  colour: Colour = if is_found { :found } else { :ink }
+  clearance = if is_found {
+    arrow.label.length() / 2 - 2
+  } else if axis is :across {
+    22
+  } else {
+    12
+  }
+
   gap = if ends.contains(arrow.label) { clearance } else { 0 }
   var parts = List<Html>()
   for (tip, inward, wall) in [(ends.from, 1, arrow.walls.0), (ends.to, -1, arrow.walls.1)] {
@@ -116,10 +148,31 @@ fn arrow_lines(arrow: Arrow, colour: Colour, clearance: Int) -> Html {
     barb = tip + 8 * inward
     parts.push(svg.line([point(axis, barb, level - 4), at, point(axis, barb, level + 4)], colour))
     parts.push(svg.line([at, point(axis, (ends.from + ends.to) / 2 - gap * inward, level)], colour))
-    if wall != level {
-      parts.push(svg.line([point(axis, tip, wall), at], :grey, is_dotted: true))
-    }
+    parts.push(guide(axis, tip, min(wall, level), max(wall, level), labels))
   }
 
   Html.join(parts)
+}
+
+// Draws a dotted line between two levels, with a gap for each label that's in its way.
+fn guide(axis: Axis, along: Int, from: Int, to: Int, labels: [Label]) -> Html {
+  gaps = labels
+    .filter(label => (coordinate(axis, label.centre) - along).abs() < coordinate(axis, label.reach))
+    .map(label => {
+      (level, reach) =
+        (coordinate(axis.other(), label.centre), coordinate(axis.other(), label.reach))
+      (min(level - reach, to), level + reach)
+    })
+
+  var pieces = List<Html>(), start = from
+  for (stop, restart) in gaps.sorted() + [(to, to)] {
+    if start < stop {
+      ends = [point(axis, along, start), point(axis, along, stop)]
+      pieces.push(svg.line(ends, :grey, is_dotted: true))
+    }
+
+    start = max(start, restart)
+  }
+
+  Html.join(pieces)
 }

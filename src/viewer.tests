@@ -130,7 +130,7 @@ pub fn view(sheet: Str) -> View {
 
   expect in_rooms.all(label => seen.rooms.any(room => is_inside(seen.place(room), label)))
   for at in 0..heads.size by 2 {
-    result.marks.push(read_arrow(seen, parts[heads[at]..heads.get(at + 2) else parts.size]))
+    result.marks.push(read_arrow(seen, parts[heads[at]..heads.get(at + 2) else parts.size], parts))
   }
 
   result
@@ -142,16 +142,37 @@ fn mark(quantity: Quantity, amount: Str, step: Int?) -> Mark {
   Mark { fact: Fact { quantity, value: number(digits) }, step }
 }
 
-fn read_arrow(seen: Plan, parts: [Shape]) -> Mark {
+// Follows the dots from an arrow's tip to their other end. They may only break at a label.
+fn end_of_dots(axis: Axis, tip: (Int, Int), parts: [Shape], whole_plan: [Shape]) -> (Int, Int) {
+  ends = parts
+    .filter(line => line.has("stroke-dasharray", "2 3"))
+    .filter(line => line.points.all(end => along(axis, end) == along(axis, tip)))
+    .flat_map(line => line.points)
+    .sorted()
+  if ends.is_empty() { return tip }
+  for at in 1..ends.size - 1 by 2 {
+    for (x, y) in ends[at..at + 2] {
+      nearby = rect(x - 12, y - 12, x + 12, y + 12)
+      expect whole_plan.any(
+        label => (label.tag == "text" or label.tag == "circle") and label.ink().overlaps(nearby)
+      )
+    }
+  }
+
+  (first, last) = (ends[0], ends[ends.size - 1])
+  expect tip == first or tip == last
+  if tip == first { last } else { first }
+}
+
+fn read_arrow(seen: Plan, parts: [Shape], whole_plan: [Shape]) -> Mark {
   tips = parts.filter(shape => shape.points.size == 3).map(head => head.points[1])
   axis: Axis = if tips[0].1 == tips[1].1 { :across } else { :down }
   (from, to, level) = (along(axis, tips[0]), along(axis, tips[1]), along(axis.other(), tips[0]))
 
   // Each tip is on a wall, or a dotted line joins it to one.
   for tip in tips {
-    guide = parts.first_where(line => line.has("stroke-dasharray", "2 3") and line.points[1] == tip)
-    start = guide?.points[0] else tip
-    expect along(axis, start) == along(axis, tip) and seen.rooms.any(room => {
+    start = end_of_dots(axis, tip, parts, whole_plan)
+    expect seen.rooms.any(room => {
       (side, wall) = (seen.place(room).side(axis), seen.place(room).side(axis.other()))
       side.has_end(along(axis, tip)) and wall.from <= along(axis.other(), start) <= wall.to
     })
