@@ -32,7 +32,7 @@ Each step uses one of these:
 **Checked on every run** (src/chain.stet, src/ruler.stet):
 
 - Every step is in whole numbers, and uses only clues and earlier steps.
-- Every clue is used, and every step leads to the answer.
+- Every clue is used, and every step finds something new that leads to the answer.
 - Measuring the unknown room misses the answer by more than a tenth, whether the scale is taken from one clue or from a given width and depth. Those scales all err the same way, so an average of them misses too.
 - Measuring its sides to the nearest metre, by the scale of any given lengths, doesn't give the answer, though it may come close. Other ways of guessing, such as rounding by an area's scale or measuring after some of the steps, aren't covered.
 

@@ -91,8 +91,9 @@ pub fn is_sound(clues: [Fact], steps: [Step]) -> Bool {
 
 pub fn uses(steps: [Step], fact: Fact) -> Bool { steps.any(step => step.inputs.has(fact)) }
 
-// Whether every clue is used, and so is every result but the last.
+// Whether every clue is used, and so is every result but the last, and each result is new.
 pub fn is_lean(clues: [Fact], steps: [Step]) -> Bool {
   clues.all(clue => uses(steps, clue))
     and every at in 1..steps.size { uses(steps[at..], steps[at - 1].found) }
+    and every at in 0..steps.size { not is_known(steps[at].found, clues, steps[..at]) }
 }

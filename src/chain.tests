@@ -42,3 +42,13 @@ test "a chain has to be in order, and to use all that it has" {
   expect not is_lean(clues, [first])
   expect not is_lean(clues, [first, idle, second])
 }
+
+test "a chain can't be padded by finding a fact again" {
+  clues = [area(0, 0, 1, 1, 20), width(0, 1, 4), width(1, 2, 7)]
+  first = Step { rule: :divide, inputs: clues[..2], found: depth(0, 1, 5) }
+  back = Step { rule: :divide, inputs: [clues[0], first.found], found: clues[1] }
+  last = Step { rule: :multiply, inputs: [clues[2], first.found], found: area(1, 0, 2, 1, 35) }
+  expect not is_lean(clues, [first, first, last])
+  expect not is_lean(clues, [first, back, first, last])
+  expect not is_lean([clues[0], clues[1], clues[2], first.found], [first, last])
+}
