@@ -18,6 +18,14 @@ test "a riddle with a fresh seed can be made again from its number" with scenari
   })
 }
 
+test "with no options, each run makes a fresh medium riddle" with scenarios {
+  with_tool(() => {
+    (first, second) = (run_command("").stdout, run_command("").stdout)
+    expect first.contains(" · Medium · ") and second.contains(" · Medium · ")
+    expect first != second
+  })
+}
+
 test "a wrong option is refused" with scenarios {
   arguments =
     each("--grade trivial", "--seed -1", "--seed 18446744073709551616", "--seed x", "extra")

@@ -28,3 +28,17 @@ test "no clue can be spared, and solving afresh finds no shorter chain" {
 
   expect search.solve(made.clues, unknown) is some(steps) and steps.size >= made.steps.size
 }
+
+test "the unknown is the most distant room that has the grade" {
+  grade = each(Grade.all)
+  var rng = random.new(each(0..20))
+  real = house.divide(grade.room_count, edit rng)
+  var same_rng = copy rng
+  chosen = set(real, grade, edit rng)
+  (search, measurements) = (Solver(real.rooms), survey(real, edit same_rng))
+  for room in real.rooms {
+    if pare_down(search, measurements, :area(room)) is some(rival) and rival.grade == grade {
+      expect chosen is some(made) and made.steps.size >= rival.steps.size
+    }
+  }
+}

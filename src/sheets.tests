@@ -205,3 +205,11 @@ test "every label on both sheets can be read" {
   viewer.expect_legible(plan_sheet(made))
   viewer.expect_legible(key_sheet(made))
 }
+
+test "only the unknown room is highlighted" {
+  made = riddle.make(each(Grade.all), 3, draft_count: 1)
+  page = viewer.shapes(plan_sheet(made))
+  [room] = page.filter(shape => shape.has("fill", Colour.unknown.code)) else panic("not one room")
+  (x, y) = (page.first_where(shape => shape.words == "?") else panic("no question mark")).points[0]
+  expect room.bounds().contains(plan.rect(x, y, x + 1, y + 1))
+}
