@@ -11,7 +11,7 @@ The last command saves two pictures, and prints the clues and the key as text:
 - `book/hard-7-plan.svg` is the puzzle.
 - `book/hard-7-key.svg` is the same plan with its values filled in and numbered, above a diagram and a sentence for each step.
 
-Without `--out`, they go in the current folder. The seed is printed on both as the riddle's number. The exit code is 1 if a file can't be saved, and 2 for a wrong option.
+Without `--out`, they go in the current folder. The seed is printed on both as the riddle's number. The exit code is 1 if a file can't be saved, 2 for a wrong option, and 101 if the text can't be printed.
 
 | Grade | Steps in the shortest chain found | Rooms |
 |-|-|-|
@@ -50,8 +50,9 @@ The proofs stop at a riddle's walls, clues and steps, before they become words a
 **Only tested:**
 
 - The rooms fill the house and don't overlap, and walls that line up are joined.
-- The words name the right rooms. A reader who knows only where each room is rebuilds every clue and step from the printed text (src/reader.tests).
+- The words name the right rooms. A reader who knows only where each room is rebuilds every clue and step from the printed text, and looks each fact up by the name that it was given (src/reader.tests).
 - The pictures show the riddle's own rooms. Each value is in its room or on its arrow with its step's number, and each diagram marks its step's facts. That's read back from the SVG (src/viewer.tests).
+- No line, fill or other label runs over a label, going by Helvetica's letter widths.
 - No shorter chain exists under the rules above, within the limits in NOTES.md, and no clue can be spared. A separate search that tries every chain agrees at each grade (src/model.tests).
 - The grades' boundaries are those in the table.
 - A run finishes. A fiendish riddle usually takes under a second.
