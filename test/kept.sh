@@ -1,0 +1,18 @@
+#!/bin/sh
+# A number keeps its text and both pictures in later versions. Change a checksum here only if that
+# riddle is found to be faulty.
+set -eu
+
+expect_kept() {
+  "$PROGRAM" --grade "$1" --seed "$2" > printed
+  sum=$(cat printed "$1-$2-plan.svg" "$1-$2-key.svg" | cksum)
+  [ "${sum%% *}" = "$3" ] || { echo "$1 $2 has changed" >&2; exit 1; }
+}
+
+expect_kept easy 0 940756224
+expect_kept easy 1 2672722487
+expect_kept medium 0 3757378098
+expect_kept medium 5 3041004595
+expect_kept hard 5 1830693752
+expect_kept fiendish 2 944609470
+expect_kept fiendish 5 3729111251
