@@ -3,6 +3,9 @@
 import ./facts { Fact, Quantity }
 import ./plan { Axis, Rect, Span }
 
+// The rectangles that a step may use.
+pub type Reach = whole_rooms | extended_walls
+
 // The two sides have the same sum, or else the same product. Any term can be found from the rest.
 data Equation { is_sum: Bool, left: List<Quantity>, right: List<Quantity> }
 
@@ -19,10 +22,10 @@ fn is_made_of_rooms(rooms: [Rect], block: Rect) -> Bool {
   rooms.filter(room => block.contains(room)).sum(room => room.area()) == block.area()
 }
 
-fn equations(rooms: [Rect]) -> List<Equation> {
+fn equations(rooms: [Rect], reach: Reach) -> List<Equation> {
   blocks = spans(rooms, :across)
     .flat_map(x => spans(rooms, :down).map(y => Rect { x, y }))
-    .filter(block => is_made_of_rooms(rooms, block))
+    .filter(block => reach is :extended_walls or is_made_of_rooms(rooms, block))
   var found = blocks.map(block => Equation {
     is_sum: false,
     left: [:length(:across, block.x), :length(:down, block.y)],
@@ -108,8 +111,13 @@ fn Equation.solve(self, term: Quantity, known: Map<Quantity, Int>) -> Int? {
 
 // For each fact that can be found, lists what each step to it needs besides the clues. Facts are
 // numbered, and the unknown is 0.
-fn ways_to(unknown: Quantity, rooms: [Rect], clues: [Fact]) -> List<List<List<Size>>> {
-  all_equations = equations(rooms)
+fn ways_to(
+  unknown: Quantity,
+  rooms: [Rect],
+  clues: [Fact],
+  reach: Reach,
+) -> List<List<List<Size>>> {
+  all_equations = equations(rooms, reach)
   var known = Map.of(clues, clue => (clue.quantity, Int(clue.value)))
   var steps = Set<(Quantity, List<Quantity>)>(), before = -1
   while steps.size > before {
@@ -163,7 +171,33 @@ fn can_finish(
   false
 }
 
-pub fn has_chain_within(limit: Size, rooms: [Rect], clues: [Fact], unknown: Quantity) -> Bool {
+pub fn has_chain_within(
+  limit: Size,
+  rooms: [Rect],
+  clues: [Fact],
+  unknown: Quantity,
+  reach: Reach = :whole_rooms,
+) -> Bool {
   var needed: List<Size> = [0], picked = List<List<Size>>()
-  can_finish(ways_to(unknown, rooms, clues), limit, edit needed, edit picked)
+  can_finish(ways_to(unknown, rooms, clues, reach), limit, edit needed, edit picked)
+}
+
+fn can_find(unknown: Quantity, all_equations: [Equation], clues: [Fact]) -> Bool {
+  var known = Map.of(clues, clue => (clue.quantity, Int(clue.value))), before = 0
+  while known.size > before {
+    before = known.size
+    for equation in all_equations {
+      [term] = (equation.left + equation.right).filter(other => not known.has(other)) else continue
+      known[term] = equation.solve(term, known) else continue
+    }
+  }
+
+  known.has(unknown)
+}
+
+// Each clue that a reader who extends walls can do without.
+pub fn spare_clues(rooms: [Rect], clues: [Fact], unknown: Quantity) -> List<Fact> {
+  all_equations = equations(rooms, :extended_walls)
+  expect can_find(unknown, all_equations, clues)
+  clues.filter(spared => can_find(unknown, all_equations, clues.filter(clue => clue != spared)))
 }

@@ -1,8 +1,11 @@
 // Short ways to write facts in tests. The arguments are wall numbers, and then the value.
+import random
 import ./facts { Fact, Value }
+import ./house
 import ./plan { Plan, Span, rect }
-import ./puzzle { Puzzle }
+import ./puzzle { Grade, Puzzle }
 import ./riddle { Riddle }
+import ./setter
 import ./solver { Solver }
 import ./ruler
 
@@ -42,4 +45,13 @@ pub fn small_riddle() -> Riddle {
   expect clues.all(clue => facts.measure(real, clue.quantity) == clue)
   expect real.rooms == drawn.rooms and ruler.is_fooled(drawn, clues, puzzle.answer())
   Riddle(1, real, puzzle, drawn, ["Den", "Hall", "Study", "Porch"])
+}
+
+// A puzzle as the setter leaves it.
+pub fn draft(grade: Grade, seed: Int) -> (Plan, Puzzle) {
+  var rng = random.new(seed)
+  loop {
+    real = house.divide(grade.room_count, edit rng)
+    if setter.set(real, grade, edit rng) is some(made) { return (real, made) }
+  }
 }

@@ -1,15 +1,8 @@
 import ./house
-
-fn sample(grade: Grade, seed: Int) -> (Plan, Puzzle) {
-  var rng = random.new(seed)
-  loop {
-    real = house.divide(grade.room_count, edit rng)
-    if set(real, grade, edit rng) is some(made) { return (real, made) }
-  }
-}
+import ./samples { draft }
 
 test "every clue and step agrees with the real house" {
-  (real, made) = sample(each(Grade.all), each(0..10))
+  (real, made) = draft(each(Grade.all), each(0..10))
   for fact in made.clues + made.steps.map(step => step.found) {
     expect facts.measure(real, fact.quantity) == fact
   }
@@ -19,7 +12,7 @@ test "every clue and step agrees with the real house" {
 }
 
 test "no clue can be spared, and solving afresh finds no shorter chain" {
-  (real, made) = sample(each(Grade.all), each(10..20))
+  (real, made) = draft(each(Grade.all), each(10..20))
   search = Solver(real.rooms)
   unknown = made.answer().quantity
   for spared in made.clues {

@@ -98,7 +98,7 @@ fn candidate(inference: Inference, known: Map<Quantity, Known>) -> Candidate? {
 }
 
 // Returns none unless the result is a whole number.
-fn work_out(rule: Rule, inputs: [Fact]) -> Value? {
+pub fn work_out(rule: Rule, inputs: [Fact]) -> Value? {
   (a, b) = (inputs[0].value, inputs[1].value)
   match rule {
     :multiply => a * b

@@ -1,0 +1,86 @@
+// A plan with every wall extended across the house, so that a step may use any rectangle between
+// four wall lines. That allows hundreds of times more steps than whole rooms do, which is too many
+// for solver.stet's maps. So each quantity has a number here.
+import ./chain { Rule }
+import ./facts { Fact, Quantity, Value }
+import ./inferences
+import ./plan { Axis, Rect, Span }
+import ./solver
+
+// An inference between numbered quantities. One with two inputs repeats the second.
+data Way { rule: Rule, inputs: [u16; 3], output: u16 }
+
+pub type Grid { depth_count: Size, quantities: List<Quantity>, by_input: List<List<Way>> }
+
+pub fn Grid.new(rooms: [Rect]) -> Grid {
+  (widths, depths) = (spans(rooms, :across), spans(rooms, :down))
+  rectangles = widths.flat_map(x => depths.map(y => Rect { x, y }))
+  lengths =
+    widths.map(x => Quantity.length(:across, x)) + depths.map(y => Quantity.length(:down, y))
+  quantities = (lengths + rectangles.map(block => Quantity.area(block))).sorted_by(
+    quantity => number(quantity, depths.size)
+  )
+  var by_input = quantities.map(_ => List<Way>())
+  inferences.among(rectangles, (rule, inputs, output) => {
+    (a, b) = (number(inputs[0], depths.size), number(inputs[1], depths.size))
+    c = if inputs.size > 2 { number(inputs[2], depths.size) } else { b }
+    way = Way { rule, inputs: [a, b, c], output: number(output, depths.size) }
+    by_input[a].push(way)
+    by_input[b].push(way)
+    if c != b { by_input[c].push(way) }
+  })
+
+  Grid { depth_count: depths.size, quantities, by_input }
+}
+
+// The stretch between every two walls along the axis.
+fn spans(rooms: [Rect], axis: Axis) -> List<Span> {
+  var found = List<Span>()
+  for to in 0..plan.wall_positions(rooms, axis).size {
+    for from in 0..to { found.push(Span { from, to }) }
+  }
+
+  found
+}
+
+// A span's place in that list, counting from 1.
+fn place(span: Span) -> Int { span.to * (span.to - 1) / 2 + span.from + 1 }
+
+// Quantities are laid out like a multiplication table, with the lengths in its margins and nothing
+// in its corner.
+fn number(quantity: Quantity, depth_count: Size) -> u16 {
+  (row, column) = match quantity {
+    :length(:across, span) => (place(span), 0)
+    :length(:down, span) => (0, place(span))
+    :area(block) => (place(block.x), place(block.y))
+  }
+
+  u16(row * (depth_count + 1) + column - 1)
+}
+
+// Returns none unless the inputs are known, and the rules allow the step with their values.
+fn Way.value(self, known: [Fact?]) -> Value? {
+  solver.work_out(@rule, [try known[@inputs[0]], try known[@inputs[1]], try known[@inputs[2]]])
+}
+
+// Works out all that follows from the clues, and lists it by number.
+fn Grid.work_out_all(self, clues: [Fact]) -> List<Fact?> {
+  var known = List<Fact?>.filled(@quantities.size, none), waiting = copy clues
+  while waiting.pop() is some(fact) {
+    at = number(fact.quantity, @depth_count)
+    if known[at] is not none { continue }
+    known[at] = fact
+    for way in @by_input[at] {
+      if known[way.output] is none and way.value(known) is some(value) {
+        waiting.push(Fact { quantity: @quantities[way.output], value })
+      }
+    }
+  }
+
+  known
+}
+
+// Whether a chain of any length leads from the clues to the unknown.
+pub fn Grid.can_solve(self, clues: [Fact], unknown: Quantity) -> Bool {
+  @work_out_all(clues)[number(unknown, @depth_count)] is not none
+}
