@@ -4,7 +4,8 @@
 import ./chain { Rule }
 import ./facts { Fact, Quantity, Value }
 import ./inferences
-import ./plan { Axis, Rect, Span }
+import ./plan { Rect, Span }
+import ./shortcut { Outcome, Use }
 import ./solver
 
 // An inference between numbered quantities. One with two inputs repeats the second.
@@ -12,8 +13,8 @@ data Way { rule: Rule, inputs: [u16; 3], output: u16 }
 
 pub type Grid { depth_count: Size, quantities: List<Quantity>, by_input: List<List<Way>> }
 
-pub fn Grid.new(rooms: [Rect]) -> Grid {
-  (widths, depths) = (spans(rooms, :across), spans(rooms, :down))
+pub fn Grid.new(outline: Rect) -> Grid {
+  (widths, depths) = (spans(outline.x.to), spans(outline.y.to))
   rectangles = widths.flat_map(x => depths.map(y => Rect { x, y }))
   lengths =
     widths.map(x => Quantity.length(:across, x)) + depths.map(y => Quantity.length(:down, y))
@@ -33,10 +34,10 @@ pub fn Grid.new(rooms: [Rect]) -> Grid {
   Grid { depth_count: depths.size, quantities, by_input }
 }
 
-// The stretch between every two walls along the axis.
-fn spans(rooms: [Rect], axis: Axis) -> List<Span> {
+// The stretch between every two walls along an axis.
+fn spans(last_wall: Size) -> List<Span> {
   var found = List<Span>()
-  for to in 0..plan.wall_positions(rooms, axis).size {
+  for to in 0..=last_wall {
     for from in 0..to { found.push(Span { from, to }) }
   }
 
@@ -83,4 +84,42 @@ fn Grid.work_out_all(self, clues: [Fact]) -> List<Fact?> {
 // Whether a chain of any length leads from the clues to the unknown.
 pub fn Grid.can_solve(self, clues: [Fact], unknown: Quantity) -> Bool {
   @work_out_all(clues)[number(unknown, @depth_count)] is not none
+}
+
+// Looks for a chain of at most `max_steps` steps.
+pub fn Grid.search(
+  self,
+  clues: [Fact],
+  unknown: Quantity,
+  max_steps: Size,
+  max_tries: Int? = none,
+) -> Outcome {
+  known = @work_out_all(clues)
+  uses = List.filled_by(known.size, at => @uses_of(u16(at), known))
+  given = clues.map(clue => number(clue.quantity, @depth_count))
+  shortcut.search(uses, given, number(unknown, @depth_count), max_steps, max_tries)
+}
+
+// A ratio among four areas can often be read along either axis, but is listed once.
+fn Grid.uses_of(self, fact: u16, known: [Fact?]) -> List<Use> {
+  var uses = List<Use>()
+  for way in @by_input[fact] {
+    if way.value(known) is none { continue }
+    [a, b, c] = way.inputs
+    (first, second) = if a == fact {
+      (b, c)
+    } else if b == c {
+      (a, a)
+    } else if b == fact {
+      (a, c)
+    } else {
+      (a, b)
+    }
+
+    uses.push(Use { others: [min(first, second), max(first, second)], output: way.output })
+  }
+
+  uses.sort_by_int(use => (Int(use.others[0]) << 32) | (Int(use.others[1]) << 16) | Int(use.output))
+  uses.dedup()
+  uses
 }
