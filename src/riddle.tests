@@ -156,3 +156,13 @@ test "a room that's drawn larger has a grander name, whatever its real size" {
   )
   expect by_name.map(room => made.drawn.place(room).area()).is_sorted()
 }
+
+fn spare_clues(made: Riddle) -> List<Fact> {
+  model.spare_clues(made.drawn.rooms, made.puzzle.clues, made.puzzle.answer().quantity)
+}
+
+test "medium 1 and 48 and hard 23 need every clue, even if walls are extended" {
+  set_time_limit(120s)
+  (grade, seed) = each((Grade.medium, 1), (Grade.medium, 48), (Grade.hard, 23))
+  expect spare_clues(make(grade, u64(seed))) == []
+}
