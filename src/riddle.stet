@@ -3,6 +3,7 @@ import random { Rng }
 import ./chain { Rule, Step }
 import ./distortion
 import ./facts { ratio }
+import ./fairness
 import ./house
 import ./plan { Plan, Rect }
 import ./puzzle { Grade, Puzzle }
@@ -30,6 +31,7 @@ pub type Riddle {
   claim setter.is_set_on(@real, @puzzle)
   claim distortion.is_faithful(@real, @drawn)
   claim ruler.misleads(@drawn, @puzzle.clues, @puzzle.answer())
+  claim fairness.needs_every_clue(@drawn, @puzzle)
 
 pub fn Riddle.new(
   seed: u64,
@@ -40,6 +42,7 @@ pub fn Riddle.new(
 ) -> Riddle {
   proved require setter.is_set_on(real, puzzle), distortion.is_faithful(real, drawn)
   proved require ruler.misleads(drawn, puzzle.clues, puzzle.answer())
+  proved require fairness.needs_every_clue(drawn, puzzle)
 
   Riddle { seed, puzzle, drawn, names, real: proof_only(real) }
 }

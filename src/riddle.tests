@@ -166,3 +166,8 @@ test "medium 1 and 48 and hard 23 need every clue, even if walls are extended" {
   (grade, seed) = each((Grade.medium, 1), (Grade.medium, 48), (Grade.hard, 23))
   expect spare_clues(make(grade, u64(seed))) == []
 }
+
+test "any riddle needs every clue, even if walls are extended" (grade: Grade, seed: u64) {
+  set_time_limit(120s)
+  expect spare_clues(make(grade, seed, draft_count: 1)) == []
+}

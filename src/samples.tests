@@ -1,6 +1,7 @@
 // Short ways to write facts in tests. The arguments are wall numbers, and then the value.
 import random
 import ./facts { Fact, Value }
+import ./fairness
 import ./house
 import ./plan { Plan, Span, rect }
 import ./puzzle { Grade, Puzzle }
@@ -44,6 +45,7 @@ pub fn small_riddle() -> Riddle {
   // Tests aren't proved, so this one looks for itself at what a Riddle requires.
   expect clues.all(clue => facts.measure(real, clue.quantity) == clue)
   expect real.rooms == drawn.rooms and ruler.is_fooled(drawn, clues, puzzle.answer())
+  expect fairness.needs_every_clue(drawn, puzzle)
   Riddle(1, real, puzzle, drawn, ["Den", "Hall", "Study", "Porch"])
 }
 
