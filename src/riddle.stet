@@ -75,15 +75,23 @@ pub fn make(grade: Grade, seed: u64, draft_count: Size = drafts_to_compare) -> R
 
   var rng = random.stream(seed, Int(grade))
   loop {
-    (real, best) = best_draft(grade, draft_count, edit rng) else continue
-    drawn = distortion.distort(real, best.clues, best.answer(), edit rng) else continue
-    return Riddle(seed, real, best, drawn, name_rooms(drawn, edit rng))
+    for (real, draft) in ranked_drafts(grade, draft_count, edit rng) {
+      best = setter.shorten(real, draft) else continue
+      if best.grade != grade { continue }
+      drawn = distortion.distort(real, best.clues, best.answer(), edit rng) else break
+
+      // This has to come last. A draft that can't be drawn starts a new batch, so passing over an
+      // unfair one any sooner would change numbers whose riddles have no fault.
+      if fairness.needs_every_clue(drawn, best) {
+        return Riddle(seed, real, best, drawn, name_rooms(drawn, edit rng))
+      }
+    }
   }
 }
 
-// Returns the most interesting draft that keeps its grade when it's given its shortest chain.
-fn best_draft(grade: Grade, draft_count: Size, edit rng: Rng) -> (Plan, Puzzle)? {
-  claim if result is some((real, best)) { best.grade == grade and setter.is_set_on(real, best) }
+// Returns a batch of drafts, with the most interesting first.
+fn ranked_drafts(grade: Grade, draft_count: Size, edit rng: Rng) -> List<(Plan, Puzzle)> {
+  claim every draft in result { setter.is_set_on(draft.0, draft.1) }
 
   var drafts = List<(Plan, Puzzle)>()
   while drafts.size < draft_count {
@@ -95,12 +103,7 @@ fn best_draft(grade: Grade, draft_count: Size, edit rng: Rng) -> (Plan, Puzzle)?
 
   // Without some luck in the choice, the same few shapes of puzzle would win every time.
   scores = drafts.map(((real, draft)) => interest(real.rooms, draft) + rng.below(8))
-  for at in List.filled_by(drafts.size, at => at).sorted_by(at => -scores[at]) {
-    (real, draft) = drafts[at]
-    if setter.shorten(real, draft) is some(best) and best.grade == grade { return (real, best) }
-  }
-
-  none
+  List.filled_by(drafts.size, at => at).sorted_by(at => -scores[at]).map(at => drafts[at])
 }
 
 // A good puzzle mixes the rules and needs every room. A dull one adds up room after room, works

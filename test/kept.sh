@@ -16,3 +16,6 @@ expect_kept medium 5 3041004595
 expect_kept hard 5 1830693752
 expect_kept fiendish 2 944609470
 expect_kept fiendish 5 3729111251
+
+# This one's first choice has a spare clue, but was never given out, since it can't be drawn.
+expect_kept fiendish 97 2790395058
