@@ -171,3 +171,17 @@ test "any riddle needs every clue, even if walls are extended" (grade: Grade, se
   set_time_limit(120s)
   expect spare_clues(make(grade, seed, draft_count: 1)) == []
 }
+
+fn has_shortcut(made: Riddle, max_steps: Size) -> Bool {
+  unknown = made.puzzle.answer().quantity
+  model.has_chain_within(max_steps, made.drawn.rooms, made.puzzle.clues, unknown, :extended_walls)
+}
+
+test "medium 1 and 30 take six steps, even if walls are extended" {
+  expect not has_shortcut(make(:medium, u64(each(1, 30))), 5)
+}
+
+test "hard 13 and 46 take ten steps, even if walls are extended" {
+  set_time_limit(120s)
+  expect not has_shortcut(make(:hard, u64(each(13, 46))), 9)
+}
