@@ -61,8 +61,8 @@ test "the model agrees on the fewest steps that a draft takes" {
   (real, made) = draft(each(Grade.easy, Grade.medium), each(0..40))
   (rooms, clues, unknown) = (real.rooms, made.clues, made.answer().quantity)
   steps = fewest_steps(real.outline(), clues, unknown)
-  expect model.has_chain_within(steps, rooms, clues, unknown, :extended_walls)
-  expect not model.has_chain_within(steps - 1, rooms, clues, unknown, :extended_walls)
+  expect model.has_extended_chain_within(steps, rooms, clues, unknown)
+  expect not model.has_extended_chain_within(steps - 1, rooms, clues, unknown)
 }
 
 // These counts are an editor's, for the puzzles that the numbers first gave.

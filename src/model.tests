@@ -4,7 +4,7 @@ import ./facts { Fact, Quantity }
 import ./plan { Axis, Rect, Span }
 
 // The rectangles that a step may use.
-pub type Reach = whole_rooms | extended_walls
+type Reach = whole_rooms | extended_walls
 
 // The two sides have the same sum, or else the same product. Any term can be found from the rest.
 data Equation { is_sum: Bool, left: List<Quantity>, right: List<Quantity> }
@@ -171,15 +171,56 @@ fn can_finish(
   false
 }
 
-pub fn has_chain_within(
+pub fn has_chain_within(limit: Size, rooms: [Rect], clues: [Fact], unknown: Quantity) -> Bool {
+  var needed: List<Size> = [0], picked = List<List<Size>>()
+  can_finish(ways_to(unknown, rooms, clues, :whole_rooms), limit, edit needed, edit picked)
+}
+
+// Works forward from the clues. Each fact that comes within a step is either learned or passed over
+// for good, and those before `offered[from]` are settled.
+fn can_reach(
+  uses: [List<(Size, List<Size>)>],
+  limit: Int,
+  edit is_known: [Bool],
+  offered: [Size],
+  from: Size,
+) -> Bool {
+  if offered.has(0) { return limit >= 1 }
+  if limit <= 1 { return false }
+  for at in from..offered.size {
+    is_known[offered[at]] = true
+    var more = copy offered
+    for (output, inputs) in uses[offered[at]] {
+      // Only the unknown is worth finding with the last step.
+      if limit == 2 and output != 0 { break }
+      if inputs.all(input => is_known[input]) { more.push_unique(output) }
+    }
+
+    if can_reach(uses, limit - 1, edit is_known, more, at + 1) { return true }
+    is_known[offered[at]] = false
+  }
+
+  false
+}
+
+// With walls extended, there are too many ways to each fact to work back through them all.
+pub fn has_extended_chain_within(
   limit: Size,
   rooms: [Rect],
   clues: [Fact],
   unknown: Quantity,
-  reach: Reach = :whole_rooms,
 ) -> Bool {
-  var needed: List<Size> = [0], picked = List<List<Size>>()
-  can_finish(ways_to(unknown, rooms, clues, reach), limit, edit needed, edit picked)
+  ways = ways_to(unknown, rooms, clues, :extended_walls)
+  var uses = ways.map(_ => List<(Size, List<Size>)>()), offered = List<Size>()
+  for output, choices in ways {
+    for inputs in choices {
+      if inputs.is_empty() { offered.push_unique(output) }
+      for input in inputs { uses[input].push((output, inputs)) }
+    }
+  }
+
+  var is_known = List.filled(ways.size, false)
+  can_reach(uses, limit, edit is_known, offered, 0)
 }
 
 fn can_find(unknown: Quantity, all_equations: [Equation], clues: [Fact]) -> Bool {

@@ -3,11 +3,11 @@ import ./chain { Step }
 import ./facts { Fact }
 import ./soundness { Walls, is_true }
 
-pub table Grade | title: Str | room_count: Size {
-  easy          | "Easy"     | 4
-  medium        | "Medium"   | 6
-  hard          | "Hard"     | 9
-  fiendish      | "Fiendish" | 12
+pub table Grade | title: Str | room_count: Size | fewest_steps: Size {
+  easy          | "Easy"     | 4                | 3
+  medium        | "Medium"   | 6                | 6
+  hard          | "Hard"     | 9                | 10
+  fiendish      | "Fiendish" | 12               | 15
 }
 
 // A chain of one or two steps isn't a puzzle.
@@ -17,6 +17,10 @@ pub table grade_for(step_count: Size) -> Grade? {
   6..=9   => :medium
   10..=14 => :hard
   else    => :fiendish
+}
+
+claim every grade: Grade {
+  grade_for(grade.fewest_steps) == grade and grade_for(grade.fewest_steps - 1) != grade
 }
 
 pub type Puzzle {

@@ -32,6 +32,7 @@ pub type Riddle {
   claim distortion.is_faithful(@real, @drawn)
   claim ruler.misleads(@drawn, @puzzle.clues, @puzzle.answer())
   claim fairness.needs_every_clue(@drawn, @puzzle)
+  claim fairness.keeps_grade(@drawn, @puzzle)
 
 pub fn Riddle.new(
   seed: u64,
@@ -42,7 +43,7 @@ pub fn Riddle.new(
 ) -> Riddle {
   proved require setter.is_set_on(real, puzzle), distortion.is_faithful(real, drawn)
   proved require ruler.misleads(drawn, puzzle.clues, puzzle.answer())
-  proved require fairness.needs_every_clue(drawn, puzzle)
+  proved require fairness.needs_every_clue(drawn, puzzle), fairness.keeps_grade(drawn, puzzle)
 
   Riddle { seed, puzzle, drawn, names, real: proof_only(real) }
 }

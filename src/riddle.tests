@@ -174,7 +174,7 @@ test "any riddle needs every clue, even if walls are extended" (grade: Grade, se
 
 fn has_shortcut(made: Riddle, max_steps: Size) -> Bool {
   unknown = made.puzzle.answer().quantity
-  model.has_chain_within(max_steps, made.drawn.rooms, made.puzzle.clues, unknown, :extended_walls)
+  model.has_extended_chain_within(max_steps, made.drawn.rooms, made.puzzle.clues, unknown)
 }
 
 test "medium 1 and 30 take six steps, even if walls are extended" {
@@ -184,4 +184,17 @@ test "medium 1 and 30 take six steps, even if walls are extended" {
 test "hard 13 and 46 take ten steps, even if walls are extended" {
   set_time_limit(120s)
   expect not has_shortcut(make(:hard, u64(each(13, 46))), 9)
+}
+
+test "any riddle up to hard keeps its grade, even if walls are extended" (seed: u64) {
+  set_time_limit(120s)
+  for (grade, too_few) in [(Grade.easy, 2), (Grade.medium, 5), (Grade.hard, 9)] {
+    expect not has_shortcut(make(grade, seed, draft_count: 1), too_few)
+  }
+}
+
+// The model would take too long over fourteen steps.
+test "fiendish 7 takes more than eleven steps, even if walls are extended" {
+  set_time_limit(480s)
+  expect not has_shortcut(make(:fiendish, 7), 11)
 }

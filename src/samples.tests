@@ -45,7 +45,7 @@ pub fn small_riddle() -> Riddle {
   // Tests aren't proved, so this one looks for itself at what a Riddle requires.
   expect clues.all(clue => facts.measure(real, clue.quantity) == clue)
   expect real.rooms == drawn.rooms and ruler.is_fooled(drawn, clues, puzzle.answer())
-  expect fairness.needs_every_clue(drawn, puzzle)
+  expect fairness.needs_every_clue(drawn, puzzle) and fairness.keeps_grade(drawn, puzzle)
   Riddle(1, real, puzzle, drawn, ["Den", "Hall", "Study", "Porch"])
 }
 
