@@ -1,7 +1,7 @@
 # Notes
 
 ## Open questions
-- Should the solver extend a wall across a room? The spec doesn't list that move, so it doesn't. A reader who does finds a shorter whole-number chain in at least 29% of easy, 61% of medium, 91% of hard and 96% of fiendish riddles. About a fifth of medium and hard ones, and half of fiendish ones, would drop a grade, and about as many would have a spare clue. Medium 1 then takes 5 steps and not 9, without its "3 m". Allowing it would change most riddles.
+None.
 
 ## Rules that must always hold
 1. The measurements on the plan allow only one answer, and it's the one in the key.
@@ -10,6 +10,7 @@
 4. Walls line up, and rooms touch, in the drawing exactly when they do in the real plan.
 5. Measuring the drawing doesn't give the answer, in any of the ways that README.md lists.
 6. The grade is the one I asked for, and goes by the shortest chain that the solver found.
+7. Extending walls doesn't bring a riddle below its grade, within the limit that README.md gives.
 
 ## Other rules
 - A number keeps its riddle in later versions, with the same text and pictures, unless that riddle is found to be faulty. A run replaces the files that were saved under its grade and number.
@@ -21,6 +22,8 @@
 - A clue is a room's area, a room's side, or a length along an outer wall.
 - A ratio of areas to lengths is used only where the shared side isn't whole. Otherwise the key takes the two plain steps, and both count toward the grade.
 - A ratio compares two rectangles only if they don't overlap, or one is part of the other. In a ratio among four areas, the second pair doesn't overlap the first.
-- The solver uses only rectangles made of whole rooms. Within these limits the key is as short as it can be, but a reader who extends a wall, or uses fractions, may find a shorter way.
+- The key uses only rectangles made of whole rooms, and the heading counts its steps. Within these limits it's as short as it can be. A reader who extends walls may find a shorter way within the grade, and one who uses fractions isn't covered at all.
+- A reader who extends walls may use any rectangle whose four sides lie on the lines of walls, even if it cuts through rooms. The kinds of step, whole numbers and limits on ratios are the key's. Each value found is one step, and drawing a line is free.
+- A number whose riddle that reader would solve below its grade, or without one of its clues, gives another riddle of that grade, the same one every time.
 - The area of several rooms together appears in its step of the key, and not on the key's large plan.
 - Rooms are named by how large they're drawn, so a name gives nothing away.

@@ -83,7 +83,7 @@ pub fn make(grade: Grade, seed: u64, draft_count: Size = drafts_to_compare) -> R
 
       // This has to come last. A draft that can't be drawn starts a new batch, so passing over an
       // unfair one any sooner would change numbers whose riddles have no fault.
-      if fairness.needs_every_clue(drawn, best) {
+      if fairness.needs_every_clue(drawn, best) and fairness.keeps_grade(drawn, best) {
         return Riddle(seed, real, best, drawn, name_rooms(drawn, edit rng))
       }
     }

@@ -108,7 +108,7 @@ test "each value is in its room or on its arrow, with its step's number" (grade:
 }
 
 test "values are in place on every kind of arrow" {
-  set_time_limit(120s)
+  set_time_limit(480s)
   var found = List<arrows.Arrow>()
   for seed in 0..120 {
     made = riddle.make(if seed % 2 == 0 { :hard } else { :fiendish }, u64(seed), draft_count: 1)
