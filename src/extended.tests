@@ -125,3 +125,23 @@ test "the first fiendish 7 takes 11 steps" {
   ]
   expect fewest_steps(rect(0, 0, 7, 4), clues, :area(rect(3, 0, 5, 1))) == 11
 }
+
+test "a fiendish shortcut that takes millions of tries is found with none" {
+  set_time_limit(120s)
+  clues = [
+    depth(2, 3, 6),
+    width(2, 4, 9),
+    area(0, 4, 3, 5, 27),
+    area(1, 0, 2, 1, 13),
+    area(4, 0, 6, 1, 39),
+    area(3, 2, 5, 3, 54),
+    area(3, 3, 6, 5, 60),
+    area(0, 0, 1, 2, 24),
+    area(2, 0, 4, 1, 39),
+    area(5, 2, 6, 3, 36),
+    area(4, 1, 6, 2, 33),
+  ]
+  (grid, unknown) = (Grid(rect(0, 0, 6, 5)), Quantity.area(rect(1, 2, 3, 4)))
+  expect grid.search(clues, unknown, 14, max_tries: 0) is :found
+  expect grid.search(clues, unknown, 13, max_tries: 0) is :gave_up
+}

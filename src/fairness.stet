@@ -5,7 +5,7 @@ import ./puzzle { Puzzle }
 
 // A few fiendish puzzles would take too much of a run's 10 seconds to search in full. The limit is
 // a count and not a time, so that a number gives the same riddle on every machine.
-const fiendish_tries = 1_500_000
+const fiendish_tries = 1_000_000
 
 pub fn needs_every_clue(floor: Plan, made: Puzzle) -> Bool {
   (grid, unknown) = (Grid(floor.outline()), made.answer().quantity)

@@ -4,6 +4,7 @@
 // The search works forward from the clues, and tries each set of facts once. A cut is a set of
 // facts that no chain can avoid, so cuts that have no fact in common each take a step of their own.
 // The search turns back when more such cuts are unmet than it has steps left.
+import bitset { BitSet }
 import random { Rng }
 
 // One use of a fact: with these two others, which may be the same, it gives the output.
@@ -13,6 +14,8 @@ pub type Outcome = found | ruled_out | gave_up
 
 // Cuts can be picked in many ways, and each family of them rules out chains that the others allow.
 const family_count = 8
+
+const greedy_attempts = 100
 
 // Some of the cuts in each family, with a bit for each.
 type Cuts = [u32; family_count]
@@ -57,8 +60,8 @@ type Search {
   tries_left: Int?,
 }
 
-// `uses` lists each fact's uses. The search gives up after `max_tries` sets of facts, if that's
-// given.
+// `uses` lists each fact's uses. After `max_tries` sets of facts, if that's given, the search tries
+// some greedy chains and then gives up.
 pub fn search(
   uses: [List<Use>],
   clues: [u16],
@@ -81,7 +84,15 @@ pub fn search(
   }
 
   var state = Search { uses, goal, cuts_by_fact, progress, tries_left: max_tries }
-  state.go_on(0, unmet, max_steps - 1)
+  outcome = state.go_on(0, unmet, max_steps - 1)
+  if outcome is not :gave_up { return outcome }
+  for _ in 0..greedy_attempts {
+    if greedy_length(uses, clues, goal, edit rng) is some(steps) and steps <= max_steps {
+      return :found
+    }
+  }
+
+  :gave_up
 }
 
 // Learns at most `spare` facts before the goal, and none that was offered before place `from`.
@@ -173,4 +184,40 @@ fn Progress.learn_through(edit self, fact: u16, is_free: [Bool], uses: [List<Use
     if is_free[@offered[at]] { @learn(@offered[at], uses) }
     at += 1
   }
+}
+
+// The steps that lead to a fact. `luck` settles ties.
+data Trail { fact: u16, steps: BitSet, length: Size, luck: Int }
+
+fn is_better(a: Trail, b: Trail) -> Bool { (a.length, a.luck) < (b.length, b.luck) }
+
+// Like Solver.solve, this keeps one trail to each fact, and so may miss the shortest chain. But it
+// breaks ties at random, and several attempts seldom all miss.
+fn greedy_length(uses: [List<Use>], clues: [u16], goal: u16, edit rng: Rng) -> Size? {
+  var trails = uses.map(_ => BitSet())
+  var is_known = List.filled(uses.size, false)
+  var waiting = Heap<Trail>()
+  for clue in clues {
+    waiting.push(Trail { fact: clue, steps: BitSet(), length: 0, luck: 0 }, is_better)
+  }
+
+  var shortest_seen = List.filled(uses.size, uses.size)
+  while waiting.pop(is_better) is some(next) {
+    if next.fact == goal { return next.length }
+    if is_known[next.fact] { continue }
+    is_known[next.fact] = true
+    trails[next.fact] = next.steps
+    for use in uses[next.fact] {
+      if is_known[use.output] or not use.others.all(other => is_known[other]) { continue }
+      var steps = copy next.steps
+      for other in use.others { steps.add_all(trails[other]) }
+      steps.add(use.output)
+      length = steps.count()
+      if length > shortest_seen[use.output] { continue }
+      shortest_seen[use.output] = length
+      waiting.push(Trail { fact: use.output, steps, length, luck: rng.below(1000) }, is_better)
+    }
+  }
+
+  none
 }

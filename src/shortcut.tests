@@ -40,11 +40,13 @@ test "the search agrees with a list of all that a reader could know after each s
 
     expected: Outcome = if states.any(known => known.has(goal)) { :found } else { :ruled_out }
     expect search(uses_in(steps), clues, goal, step_count, none) == expected
+
+    // A search that's cut short may have no answer, but never has a wrong one.
+    hurried = search(uses_in(steps), clues, goal, step_count, 1)
+    expect hurried == expected or hurried is :gave_up
   }
 }
 
-test "a search that runs out of tries says so" {
-  uses = uses_in([([0, 1], 3), ([2, 3], 4), ([3, 4], goal)])
-  expect search(uses, clues, goal, 3, 1) is :gave_up
-  expect search(uses, clues, goal, 3, 2) is :found
+test "a search with no tries left still finds a plain chain" {
+  expect search(uses_in([([0, 1], 3), ([2, 3], 4), ([3, 4], goal)]), clues, goal, 3, 0) is :found
 }
