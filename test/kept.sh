@@ -2,6 +2,7 @@
 # A number keeps its text and both pictures in later versions. Change a checksum here only if that
 # riddle is found to be faulty.
 set -eu
+ulimit -t 10  # No run may take more than 10 seconds.
 
 expect_kept() {
   "$PROGRAM" --grade "$1" --seed "$2" > printed
@@ -19,3 +20,13 @@ expect_kept fiendish 5 3729111251
 
 # This one's first choice has a spare clue, but was never given out, since it can't be drawn.
 expect_kept fiendish 97 2790395058
+
+# These lost their first riddles to a reader who extends walls. Only a greedy chain finds the
+# shortcut in the first fiendish 96.
+expect_kept medium 1 2462652550
+expect_kept medium 30 303905172
+expect_kept medium 48 2293478832
+expect_kept hard 13 1793424878
+expect_kept hard 23 4220313946
+expect_kept fiendish 7 2471060811
+expect_kept fiendish 96 3061746537
