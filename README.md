@@ -13,7 +13,7 @@ The last command saves two pictures, and prints the clues and the key as text:
 
 Without `--out`, they go in the current folder. The seed is printed on both as the riddle's number. The exit code is 1 if a file can't be saved, 2 for a wrong option, and 101 if the text can't be printed.
 
-| Grade | Steps in the shortest chain found | Rooms |
+| Grade | Steps in the key | Rooms |
 |-|-|-|
 | easy | 3 to 5 | 4 |
 | medium | 6 to 9 | 6 |
@@ -27,18 +27,28 @@ Each step uses one of these:
 - Rooms that make a larger rectangle add up to its area.
 - Rooms of equal width have areas in the ratio of their depths, and likewise for equal depth.
 
+## Extending walls
+
+The key uses only whole rooms, but a reader may extend a wall across a room, and use any rectangle whose sides lie on the lines of walls. A riddle is passed over if that reader could do without one of its clues, or solve it in fewer steps than its grade's least. A shortcut that stays within the grade is allowed.
+
+The check for a spare clue is a full search at every grade, and so is the check of the grade at easy, medium and hard.
+
+**At fiendish, the check of the grade can miss a shortcut.** To keep a run under 10 seconds, it stops after a million partial chains, tries 100 greedy ones, and then lets the riddle stand. It stopped that way on 117 of the first 3,000 riddles. A separate full search found no shortcut below the grade in any of the 3,000, though the first 2,000 had been used to tune the check.
+
 ## What's proved, checked and tested
 
-**Checked on every run** (src/chain.stet, src/ruler.stet):
+**Checked on every run** (src/chain.stet, src/ruler.stet, src/fairness.stet):
 
 - Every step is in whole numbers, and uses only clues and earlier steps.
 - Every clue is used, and every step finds something new that leads to the answer.
 - Measuring the unknown room misses the answer by more than a tenth, whether the scale is taken from one clue or from a given width and depth. Those scales all err the same way, so an average of them misses too.
 - Measuring its sides to the nearest metre, by the scale of any given lengths, doesn't give the answer, though it may come close. Other ways of guessing, such as rounding by an area's scale or measuring after some of the steps, aren't covered.
+- With walls extended, no chain reaches the answer if any one clue is left out.
+- With walls extended, the search finds no chain that's too short for the grade.
 
 **Proved** of every riddle (src/riddle.stet):
 
-- It has passed those four checks, and the check of the scales accepts exactly the drawings where they all miss the same way by more than a tenth. The check of rounded sides is only tested.
+- It has passed those six checks, and the check of the scales accepts exactly the drawings where they all miss the same way by more than a tenth. That the check of rounded sides and the two with walls extended find what they should is only tested.
 - Its clues, its key and its drawing all come from one house. Every clue and every step's result is true of that house, so there is an answer.
 - There's no other answer. However the walls are placed, even at fractions of a metre, if the clues are true then so is the result of every step (src/soundness.stet).
 - The unknown is the area of one of the drawn rooms, and no clue gives it.
@@ -53,6 +63,8 @@ The proofs stop at a riddle's walls, clues and steps, before they become words a
 - The words name the right rooms. A reader who knows only where each room is rebuilds every clue and step from the printed text, and looks each fact up by the name that it was given (src/reader.tests).
 - The pictures show the riddle's own rooms. Each value is in its room or on its arrow with its step's number, and each diagram marks its step's facts. That's read back from the SVG (src/viewer.tests).
 - No line, fill or other label runs over a label, going by Helvetica's letter widths.
-- No shorter chain exists under the rules above, within the limits in NOTES.md, and no clue can be spared. A separate search that tries every chain agrees at each grade (src/model.tests).
+- No chain of whole rooms is shorter than the key, within the limits in NOTES.md. A separate search that tries every chain agrees at each grade (src/model.tests).
+- The checks with walls extended miss nothing, within the limit above. That model agrees on spare clues at each grade, and on the grade up to hard. It's too slow to rule out 14 steps at fiendish.
+- A number keeps its text and pictures from one version to the next (src/kept.tests, test/kept.sh).
 - The grades' boundaries are those in the table.
-- A run finishes. A fiendish riddle usually takes under a second.
+- A run finishes within 10 seconds. A fiendish riddle usually takes just over one, and the slowest of the first 3,000 (number 577) took under six.
