@@ -11,14 +11,17 @@ None.
 5. Measuring the drawing doesn't give the answer, in any of the ways that README.md lists.
 6. The grade is the one I asked for, and goes by the shortest chain that the solver found.
 7. Extending walls doesn't bring a riddle below its grade, within the limit that README.md gives.
+8. A booklet has as many riddles of each grade as I asked for, and no two are twins.
+9. Each puzzle appears once in a booklet, with its own hint and key on the pages that it names. No page before the keys shows an area or length that isn't a clue.
+10. Everything in a booklet fits its page and can be read, and all that holds of a single riddle holds of it there.
 
 ## Other rules
 - A number keeps its riddle in later versions, with the same text and pictures, unless that riddle is found to be faulty. A run replaces the files that were saved under its grade and number.
-- Two numbers may give the same puzzle.
+- Two numbers may give the same puzzle. A booklet passes over twins of its own riddles, but knows nothing of other booklets.
 - The unknown is always a room's area.
 - A length that's never given or derived may be a fraction: a wall may stand at a half or a third of a metre.
 - The house is a rectangle, and no side of a room is under 3 m.
-- Two walls are in line only if they're joined, so a reader never has to judge that by eye. Walls that aren't in line are drawn at least 28 pixels apart.
+- Two walls are in line only if they're joined, so a reader never has to judge that by eye. Walls that aren't in line are drawn at least 28 pixels apart, or 3 mm in a booklet, except in the steps' small diagrams.
 - A clue is a room's area, a room's side, or a length along an outer wall.
 - A ratio of areas to lengths is used only where the shared side isn't whole. Otherwise the key takes the two plain steps, and both count toward the grade.
 - A ratio compares two rectangles only if they don't overlap, or one is part of the other. In a ratio among four areas, the second pair doesn't overlap the first.
@@ -27,3 +30,8 @@ None.
 - A number whose riddle that reader would solve below its grade, or without one of its clues, gives another riddle of that grade, the same one every time.
 - The area of several rooms together appears in its step of the key, and not on the key's large plan.
 - Rooms are named by how large they're drawn, so a name gives nothing away.
+- A booklet's counts are plain digits, with no sign or space. Its folder's name leaves out any leading zeros.
+- A booklet replaces pages of the same names in its folder, and removes nothing. If a page can't be saved, the pages before it stay.
+- An odd easy puzzle has its page to itself.
+- A booklet's plan is upright unless it would be too small to read. Then it's turned with its labels, so that its top is at the left of the page.
+- A key's heading stays on the same page as its plan. Its steps go two to a row in a booklet, and are read across.
