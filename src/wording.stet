@@ -163,6 +163,14 @@ pub fn caption(made: Riddle) -> Text {
   "No. {made.seed} · {made.puzzle.grade.title} · {made.puzzle.steps.size} steps"
 }
 
+// What a booklet calls the riddle at this place in it.
+pub fn puzzle_name(index: Size) -> Text { "Puzzle {index + 1}" }
+
+pub fn short_answer(made: Riddle) -> Text {
+  answer = made.puzzle.answer()
+  "{made.name_of(block_of(answer))} {amount(answer)}"
+}
+
 // The clues and the key as plain text.
 pub fn transcript(made: Riddle) -> Text {
   var text = "{caption(made)}\n{question(made)}\n\n"
