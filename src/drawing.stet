@@ -14,7 +14,17 @@ pub data Figure { size: Point, content: Html }
 // How far a label can stick out beyond its arrow's line.
 const overhang = 22
 
+// The size of a plan's smallest letters. It's raised for a plan that will be scaled down, as far as
+// the smallest room has space for.
+pub type Lettering = Int where usual_lettering <= it <= largest_lettering
+
+pub const usual_lettering = 11
+pub const largest_lettering = 16
+
 const badge_radius = 9
+
+// How much a badge's radius grows to hold its number.
+fn growth(lettering: Lettering) -> Int { (lettering - usual_lettering).ceil_div(2) }
 
 // Words or a badge. Dotted lines stay `reach` away from its centre.
 data Label { centre: Point, reach: Point, content: Html }
@@ -33,14 +43,16 @@ pub fn block(placed: Rect, fill: Colour?, border: Int) -> Html {
 }
 
 // A step's number, in a disc.
-pub fn badge(centre: Point, step_index: Size) -> Html {
-  number = svg.text(centre, "{step_index + 1}", Font { size: 11, colour: :paper, is_bold: true })
-  Html.join([svg.disc(centre, badge_radius, :found), number])
+pub fn badge(centre: Point, step_index: Size, lettering: Lettering = usual_lettering) -> Html {
+  font = Font { size: lettering, colour: :paper, is_bold: true }
+  number = svg.text(centre, "{step_index + 1}", font)
+  Html.join([svg.disc(centre, badge_radius + growth(lettering), :found), number])
 }
 
-fn badge_label(centre: Point, step_index: Size) -> Label {
-  reach = Point { x: badge_radius + 2, y: badge_radius + 2 }
-  Label { centre, reach, content: badge(centre, step_index) }
+fn badge_label(centre: Point, step_index: Size, lettering: Lettering) -> Label {
+  reach = badge_radius + growth(lettering) + 2
+  content = badge(centre, step_index, lettering)
+  Label { centre, reach: Point { x: reach, y: reach }, content }
 }
 
 // A letter is about six tenths as wide as its font's size.
@@ -54,15 +66,16 @@ fn step_finding(steps: [Step], quantity: Quantity) -> Size? {
 }
 
 // Draws the clues, and fills in the lengths and room areas that `steps` find.
-pub fn floor_plan(made: Riddle, steps: [Step]) -> Figure {
+pub fn floor_plan(made: Riddle, steps: [Step], lettering: Lettering = usual_lettering) -> Figure {
   given = arrows.arrange(made.drawn, made.puzzle.clues)
   lengths = arrows.arrange(made.drawn, steps.map(step => step.found), given)
   house = made.drawn.place(made.drawn.outline())
-  var parts = List<Html>(), labels = lengths.flat_map(arrow => arrow_labels(arrow, steps))
+  var parts = List<Html>()
+  var labels = lengths.flat_map(arrow => arrow_labels(arrow, steps, lettering))
   for room in made.drawn.rooms {
     is_unknown = made.puzzle.answer().quantity == :area(room)
     parts.push(block(made.drawn.place(room), if is_unknown { :unknown } else { :floor }, 2))
-    for label in room_labels(made, room, lengths, steps) {
+    for label in room_labels(made, room, lengths, steps, lettering) {
       parts.push(label.content)
       labels.push(label)
     }
@@ -72,7 +85,7 @@ pub fn floor_plan(made: Riddle, steps: [Step]) -> Figure {
   for arrow in lengths {
     is_found = step_finding(steps, arrow.fact.quantity) is not none
     parts.push(arrow_lines(arrow, is_found, labels))
-    parts += arrow_labels(arrow, steps).map(label => label.content)
+    parts += arrow_labels(arrow, steps, lettering).map(label => label.content)
   }
 
   var corners: List<Point> = [Point { x: 0, y: 0 }, Point { x: house.x.to, y: house.y.to }]
@@ -92,7 +105,13 @@ fn framed(content: Html, corners: [Point]) -> Figure {
   Figure { size, content: svg.moved(origin, content) }
 }
 
-fn room_labels(made: Riddle, room: Rect, lengths: [Arrow], steps: [Step]) -> List<Label> {
+fn room_labels(
+  made: Riddle,
+  room: Rect,
+  lengths: [Arrow],
+  steps: [Step],
+  lettering: Lettering,
+) -> List<Label> {
   placed = made.drawn.place(room)
   var x = (placed.x.from + placed.x.to) / 2, y = (placed.y.from + placed.y.to) / 2
   for arrow in lengths {
@@ -100,15 +119,14 @@ fn room_labels(made: Riddle, room: Rect, lengths: [Arrow], steps: [Step]) -> Lis
     if arrow.axis is :across { y += 5 } else { x += 20 }
   }
 
-  var labels: List<Label> = [
-    text_label(Point { x, y: y - 14 }, made.name_of(room), Font { size: 12, colour: :grey }),
-  ]
+  name_font = Font { size: max(12, lettering), colour: :grey }
+  var labels: List<Label> = [text_label(Point { x, y: y - 14 }, made.name_of(room), name_font)]
   if made.puzzle.clues.first_where(clue => clue.quantity == :area(room)) is some(area) {
     labels.push(text_label(Point { x, y: y + 8 }, wording.amount(area), Font { size: 19 }))
   } else if step_finding(steps, :area(room)) is some(index) {
     font = Font { size: 19, colour: :found, is_bold: true }
     labels.push(text_label(Point { x, y: y + 8 }, wording.amount(steps[index].found), font))
-    labels.push(badge_label(Point { x, y: y + 28 }, index))
+    labels.push(badge_label(Point { x, y: y + 28 + growth(lettering) }, index, lettering))
   } else if made.puzzle.answer().quantity == :area(room) {
     labels.push(text_label(Point { x, y: y + 11 }, "?", Font { size: 28, is_bold: true }))
   }
@@ -116,7 +134,7 @@ fn room_labels(made: Riddle, room: Rect, lengths: [Arrow], steps: [Step]) -> Lis
   labels
 }
 
-fn arrow_labels(arrow: Arrow, steps: [Step]) -> List<Label> {
+fn arrow_labels(arrow: Arrow, steps: [Step], lettering: Lettering) -> List<Label> {
   (axis, level) = (arrow.axis, arrow.level)
   middle = (arrow.label.from + arrow.label.to) / 2
   amount = wording.amount(arrow.fact)
@@ -124,8 +142,12 @@ fn arrow_labels(arrow: Arrow, steps: [Step]) -> List<Label> {
     else return [text_label(point(axis, middle, level), amount, Font { size: 16 })]
   font = Font { size: 16, colour: :found, is_bold: true }
   [
-    badge_label(point(axis, arrow.label.from + 14, level), index),
-    text_label(point(axis, middle + 10, level), amount, font),
+    badge_label(
+      point(axis, arrow.label.from + 14 + growth(lettering) / 2, level),
+      index,
+      lettering,
+    ),
+    text_label(point(axis, middle + 10 + growth(lettering), level), amount, font),
   ]
 }
 

@@ -236,6 +236,11 @@ fn Shape.crosses(self, ink: Rect) -> Bool {
     and ys[0] < ink.y.to
 }
 
+pub fn smallest_font(sheet: Str) -> Int {
+  labels = shapes(sheet).filter(shape => shape.tag == "text")
+  labels.map(label => number(attribute(label.source, "font-size"))).min() else panic("no words")
+}
+
 // Every label is on the page, in another colour than its ground, and nothing else runs over it.
 pub fn expect_legible(sheet: Str) {
   page = shapes(sheet)
