@@ -81,7 +81,7 @@ fn card(made: Riddle, index: Size) -> Figure {
 
 // Puts the heading above the plan and `footer` below it, on a page that's as wide as `footer`.
 fn page(made: Riddle, subtitle: Str, floor: Figure, footer: Figure) -> Text {
-  title = "The Missing Room Area"
+  title = wording.title
   width = footer.size.x
   footer_top = heading_height + floor.size.y
   content = Html.join([

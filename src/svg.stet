@@ -55,9 +55,11 @@ pub fn moved(to: Point, content: Html) -> Html {
   "<g transform=\"translate({to.x} {to.y})\">\n{content}</g>\n"
 }
 
-pub fn document(title: Str, size: Point, content: Html) -> Text {
+// Without a size on paper, each unit is a pixel.
+pub fn document(title: Str, size: Point, content: Html, millimetres: Point? = none) -> Text {
+  (shown, unit) = if millimetres is some(paper) { (paper, "mm") } else { (size, "") }
   page: Html = """
-    <svg xmlns="http://www.w3.org/2000/svg" width="{size.x}" height="{size.y}"
+    <svg xmlns="http://www.w3.org/2000/svg" width="{shown.x}{unit}" height="{shown.y}{unit}"
       viewBox="0 0 {size.x} {size.y}" font-family="Helvetica, Arial, sans-serif">
     <title>{title}</title>
     {box(Point { x: 0, y: 0 }, size, :paper, 0)}{content}</svg>

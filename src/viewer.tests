@@ -15,7 +15,9 @@ pub data Shape {
 
 fn number(text: Str) -> Int { text.to_int() else panic("not a number: {text}") }
 
-fn attribute(source: Str, name: Str) -> Str { (source.cut_text(" {name}=\"").1 else "").cut('"').0 }
+pub fn attribute(source: Str, name: Str) -> Str {
+  (source.cut_text(" {name}=\"").1 else "").cut('"').0
+}
 
 pub fn Shape.has(self, name: Str, value: Str) -> Bool { attribute(@source, name) == value }
 
@@ -203,7 +205,7 @@ table letter_width(letter: Char) -> Int {
 }
 
 // The box around a disc or some words.
-fn Shape.ink(self) -> Rect {
+pub fn Shape.ink(self) -> Rect {
   (x, y) = @points[0]
   if @tag == "circle" {
     radius = number(attribute(@source, "r"))

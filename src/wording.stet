@@ -4,6 +4,8 @@ import ./facts { Fact, Quantity }
 import ./plan { Axis, Rect, Span }
 import ./riddle { Riddle }
 
+pub const title = "The Missing Room Area"
+
 // What a step finds, why that can be done, and the arithmetic.
 pub data Explanation { goal: Text, reason: Text, sum: Text }
 
