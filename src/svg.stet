@@ -55,6 +55,10 @@ pub fn moved(to: Point, content: Html) -> Html {
   "<g transform=\"translate({to.x} {to.y})\">\n{content}</g>\n"
 }
 
+pub fn turned_and_scaled(degrees: Int, percent: Int, content: Html) -> Html {
+  "<g transform=\"rotate({degrees}) scale({F64(percent) / 100.0})\">\n{content}</g>\n"
+}
+
 // Without a size on paper, each unit is a pixel.
 pub fn document(title: Str, size: Point, content: Html, millimetres: Point? = none) -> Text {
   (shown, unit) = if millimetres is some(paper) { (paper, "mm") } else { (size, "") }

@@ -225,7 +225,7 @@ pub fn Shape.ink(self) -> Rect {
 }
 
 // Whether a line, or the border of a box, runs through a label's ink.
-fn Shape.crosses(self, ink: Rect) -> Bool {
+pub fn Shape.crosses(self, ink: Rect) -> Bool {
   if @tag == "rect" {
     return @bounds().overlaps(ink) and not @bounds().contains(ink)
   }
