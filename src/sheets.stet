@@ -12,7 +12,6 @@ const heading_height = 112
 const narrowest_page = 620
 const card_width = 540
 const gutter = 16
-const letters_per_line = 54.0
 
 pub fn plan_sheet(made: Riddle) -> Text {
   figure = drawing.floor_plan(made, [])
@@ -40,13 +39,13 @@ pub fn key_sheet(made: Riddle) -> Text {
     svg.moved(Point { x: width / 2 + gutter, y: 12 }, right.content),
   ])
   footer = Figure { size: Point { x: width, y: max(left.size.y, right.size.y) }, content }
-  page(made, "Key: {wording.conclusion(made)}", figure, footer)
+  page(made, wording.key_heading(made), figure, footer)
 }
 
 fn column(made: Riddle, from: Size, to: Size) -> Figure {
   var cards = List<Html>(), y = 0
   for index in from..to {
-    next = card(made, index)
+    next = card(made, index, card_width)
     cards.push(svg.moved(Point { x: 0, y }, next.content))
     y += next.size.y
   }
@@ -54,11 +53,28 @@ fn column(made: Riddle, from: Size, to: Size) -> Figure {
   Figure { size: Point { x: card_width, y }, content: Html.join(cards) }
 }
 
-fn card(made: Riddle, index: Size) -> Figure {
+// The steps in rows of two, for a page that may end after any row.
+pub fn card_rows(made: Riddle, width: Int) -> List<Figure> {
+  half = (width + gutter) / 2
+  cards = List.filled_by(made.puzzle.steps.size, index => card(made, index, half))
+  cards.chunks(2).map(pair => {
+    var row = Figure { size: Point { x: width, y: 0 }, content: "" }
+    for at, next in pair {
+      row.content.add(svg.moved(Point { x: at * half, y: 0 }, next.content))
+      row.size.y = max(row.size.y, next.size.y)
+    }
+
+    row
+  })
+}
+
+fn card(made: Riddle, index: Size, width: Int) -> Figure {
+  // Three letters take up to 19 pixels.
+  letters_per_line = F64((width - gutter - 22 - diagrams.size.x) * 3 / 19)
   step = made.puzzle.steps[index]
   words = wording.explain(made, step)
   var picture =
-    svg.line([Point { x: 0, y: 0 }, Point { x: card_width - gutter, y: 0 }], :grey, is_dotted: true)
+    svg.line([Point { x: 0, y: 0 }, Point { x: width - gutter, y: 0 }], :grey, is_dotted: true)
   picture.add(drawing.badge(Point { x: 9, y: 20 }, index))
   picture.add(svg.moved(Point { x: 22, y: 6 }, diagrams.of_step(made.drawn, step)))
 
@@ -76,7 +92,7 @@ fn card(made: Riddle, index: Size) -> Figure {
     y += 4
   }
 
-  Figure { size: Point { x: card_width, y: max(y, diagrams.size.y + 6) }, content: picture }
+  Figure { size: Point { x: width, y: max(y, diagrams.size.y + 6) }, content: picture }
 }
 
 // Puts the heading above the plan and `footer` below it, on a page that's as wide as `footer`.

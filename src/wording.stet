@@ -161,6 +161,8 @@ pub fn conclusion(made: Riddle) -> Text {
   "{capitalized(describe(made, answer.quantity))} is {amount(answer)}."
 }
 
+pub fn key_heading(made: Riddle) -> Text { "Key: {conclusion(made)}" }
+
 pub fn caption(made: Riddle) -> Text {
   "No. {made.seed} · {made.puzzle.grade.title} · {made.puzzle.steps.size} steps"
 }

@@ -1,0 +1,48 @@
+// Reads back the card that shows one step, on a key sheet or in a booklet.
+import ./facts { Quantity }
+import ./plan { Axis, Plan, Rect }
+import ./riddle { Riddle }
+import ./svg { Colour }
+import ./viewer { Shape, between }
+import ./wording
+
+// What a step's diagram marks in a colour: the tinted blocks, and the lengths that have a bar.
+fn marked(card: [Shape], colours: [Colour]) -> Set<Quantity> {
+  seen = Plan(card.filter(shape => shape.is_box(1)).map(shape => shape.bounds()))
+  var found = Set<Quantity>()
+  for shape in card {
+    if shape.is_box(0) and colours.any(colour => shape.has("fill", colour.code)) {
+      (x, y) = (shape.bounds().x, shape.bounds().y)
+      found.add(:area(Rect {
+        x: between(seen, :across, x.from, x.to),
+        y: between(seen, :down, y.from, y.to),
+      }))
+    }
+
+    // A bar stops a pixel short of each wall.
+    if shape.has("stroke-width", "3") and colours.any(colour => shape.has("stroke", colour.code)) {
+      [(left, top), (right, bottom)] = shape.points else panic("a bar has two ends")
+      (axis, from, to) = if top == bottom {
+        (Axis.across, left, right)
+      } else {
+        (Axis.down, top, bottom)
+      }
+
+      found.add(:length(axis, between(seen, axis, from - 1, to + 1)))
+    }
+  }
+
+  found
+}
+
+pub fn expect_step(card: [Shape], made: Riddle, at: Size) {
+  step = made.puzzle.steps[at]
+  words = wording.explain(made, step)
+  expect card.filter(shape => shape.tag == "text").map(shape => shape.words).join(" ")
+    == "{at + 1} {words.goal} {words.reason} {words.sum}"
+  expect Plan(card.filter(shape => shape.is_box(1)).map(shape => shape.bounds())).rooms
+    == made.drawn.rooms
+  expect marked(card, [:found, :found_tint]) == Set.of([step.found.quantity])
+  expect marked(card, [:used, :used_tint, :second_tint])
+    == Set.of(step.inputs.map(input => input.quantity))
+}
