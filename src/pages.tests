@@ -73,3 +73,93 @@ test "keys share pages and run on, with their plans and steps whole and under th
   found = entries(section.pages, 5)
   expect found.size > riddles.size and found.size > section.pages.size
 }
+
+// Returns the page of each hint. Those pages may have nothing else on them.
+fn expect_hints(riddles: [Riddle], pages: [Text], first_page: Int) -> List<Int> {
+  var found = List<(Text, Int)>()
+  for at, page in pages {
+    words = printer.words(page)
+    expect words[0] == "Hints" and words.size > 3
+    found += words[1..words.size - 2].map(hint => (hint, first_page + at))
+  }
+
+  expect found.size == riddles.size
+  for index, made in riddles {
+    goal = wording.explain(made, made.puzzle.steps[0]).goal
+    expect found[index].0 == "Puzzle {index + 1}: First find the {goal.trim_prefix("The ")}."
+    expect not goal.bytes.any(letter => letter.is_digit())
+  }
+
+  found.map(hint => hint.1)
+}
+
+// Reads a whole booklet, and follows each puzzle to its hint and its key.
+fn expect_booklet(riddles: [Riddle]) {
+  pages = lay_out(riddles)
+  for at, page in pages { printer.expect_ready(page, at + 1) }
+  hints_from = pages.find_where(page => page.contains("First find")) else panic("no hints")
+  keys_from = pages.find_where(page => page.contains("Key: ")) else panic("no keys")
+  hint_pages = expect_hints(riddles, pages[hints_from..keys_from], hints_from + 1)
+  key_pages = expect_keys(riddles, pages[keys_from..], keys_from + 1)
+
+  found = entries(pages[..hints_from], 1)
+  easy = riddles.count(made => made.puzzle.grade == :easy)
+  expect found.size == riddles.size
+  for index, made in riddles {
+    entry = found[index]
+    expect entry.page == 1 + if index < easy { index / 2 } else { index - easy / 2 }
+    var expected: List<Text> = [
+      "Puzzle {index + 1}",
+      wording.caption(made),
+      wording.question(made),
+      "Hint on page {hint_pages[index]}. Key on page {key_pages[index]}.",
+    ]
+    if found.get(index + 1)?.page != entry.page { expected.push(wording.not_to_scale) }
+    expect entry.words() == expected and entry.plans.size == 1
+    entry.plans[0].expect_same_as(sheets.plan_sheet(made))
+  }
+}
+
+type Few = Int where 0 <= it <= 3
+
+test "each puzzle appears once, with only its clues, and names the pages of its hint and key" (
+  counts: [Few; 4],
+  seed: u64,
+) {
+  set_time_limit(120s)
+  riddles = Grade.all.flat_map(
+    grade => List.filled_by(
+      counts[Int(grade)],
+      at => riddle.make(grade, seed +% u64(at), draft_count: 1),
+    )
+  )
+  if not riddles.is_empty() { expect_booklet(riddles) }
+}
+
+test "hints run on to a second page, after an odd number of easy puzzles" {
+  set_time_limit(120s)
+  riddles = List.filled_by(
+    33,
+    at => riddle.make(
+      if at < 31 { :easy } else { :medium },
+      u64.max_value() - u64(at),
+      draft_count: 1,
+    ),
+  )
+  expect hints(riddles, 1).pages.size == 2
+  expect_booklet(riddles)
+}
+
+test "a hint names what the first step finds" {
+  expect printer.words(lay_out([riddle.make(:easy, 1)])[1])
+    .has("Puzzle 1: First find the area of Hall + Nursery.")
+}
+
+test "the tallest and widest easy plans fit two to a page" {
+  expect_booklet([1378, 236, 747, 768].map(seed => riddle.make(:easy, u64(seed))))
+}
+
+test "the largest fiendish plans fit their pages" {
+  set_time_limit(240s)
+  expect_booklet([riddle.make(:fiendish, u64(each(5318, 5775, 5889)))])
+}

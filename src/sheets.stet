@@ -16,11 +16,8 @@ const gutter = 16
 pub fn plan_sheet(made: Riddle) -> Text {
   figure = drawing.floor_plan(made, [])
   width = max(figure.size.x + 2 * margin, narrowest_page)
-  footer = svg.text(
-    Point { x: width / 2, y: 20 },
-    "Not to scale, so a ruler won't help. Every room is a rectangle. You need no fractions.",
-    Font { size: 13, colour: :grey },
-  )
+  footer =
+    svg.text(Point { x: width / 2, y: 20 }, wording.not_to_scale, Font { size: 13, colour: :grey })
   page(made, wording.question(made), figure, Figure {
     size: Point { x: width, y: 24 },
     content: footer,

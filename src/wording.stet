@@ -6,6 +6,9 @@ import ./riddle { Riddle }
 
 pub const title = "The Missing Room Area"
 
+pub const not_to_scale =
+  "Not to scale, so a ruler won't help. Every room is a rectangle. You need no fractions."
+
 // What a step finds, why that can be done, and the arithmetic.
 pub data Explanation { goal: Text, reason: Text, sum: Text }
 
@@ -169,6 +172,10 @@ pub fn caption(made: Riddle) -> Text {
 
 // What a booklet calls the riddle at this place in it.
 pub fn puzzle_name(index: Size) -> Text { "Puzzle {index + 1}" }
+
+pub fn hint(made: Riddle) -> Text {
+  "First find {describe(made, made.puzzle.steps[0].found.quantity)}."
+}
 
 pub fn short_answer(made: Riddle) -> Text {
   answer = made.puzzle.answer()
