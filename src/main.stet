@@ -1,5 +1,7 @@
 import cli
 import io
+import ./booklet { Booklet, Counts }
+import ./pages
 import ./puzzle { Grade }
 import ./riddle { Riddle }
 import ./sheets
@@ -10,13 +12,17 @@ const fresh_seeds = 1_000_000
 
 // Makes a floor plan riddle, saves its plan and its key as SVG, and prints the key.
 data Options {
-  grade: Grade = :medium,  // how long the chain of steps is
-  seed: u64?,              // the riddle's number, which is random if it's left out
-  out: cli.File?,          // the folder to save in, in place of the current one
-}
+  grade: Grade?,     // how long the chain of steps is (medium by default)
+  seed: u64?,        // the riddle's number, which is random if it's left out
+  out: cli.File?,    // the folder to save in, in place of the current one
+  booklet: Counts?,  // make A4 pages of so many easy, medium, hard and fiendish riddles, as 4,3,2,1
+} where grade is none or booklet is none, "--grade can't be used with --booklet"
 
 Options is cli.Cli {
-  grade as "-g --grade", seed as "-s --seed", out as "-o --out FOLDER"
+  grade as "-g --grade",
+  seed as "-s --seed",
+  out as "-o --out FOLDER",
+  booklet as "--booklet COUNTS"
 }
 
 // The files are named by the grade and the seed, so a run never replaces a different riddle.
@@ -27,11 +33,42 @@ fn save(made: Riddle, folder: Path) {
   io.save("{folder}/{name}-key.svg", sheets.key_sheet(made))
 }
 
-fn main() -> u8 {
-  options = cli.read<Options>("missing-room") catch e { return cli.report(e) }
-  made = riddle.make(options.grade, options.seed else u64(Random.below(fresh_seeds)))
+fn save_booklet(chosen: Booklet, folder: Path) {
+  io.make_folders(folder)
+  for at, page in pages.lay_out(chosen.riddles) {
+    io.save("{folder}/page-{(at + 1).zero_pad(3)}.svg", page)
+  }
+}
+
+// Makes and saves what was asked for, and returns the text to print.
+fn make_and_save(options: Options) -> Text {
+  seed = options.seed else u64(Random.below(fresh_seeds))
   folder: Path = if options.out is some(named) { named.path() } else { "." }
-  save(made, folder) catch e { return io.report(1, "missing-room: {e}") }
-  Console.print(wording.transcript(made))
+  if options.booklet is some(counts) {
+    chosen = booklet.choose(counts, seed)
+    save_booklet(chosen, "{folder}/booklet-{seed}-{"{counts}".replace(",", "-")}")
+    return chosen.listing()
+  }
+
+  made = riddle.make(options.grade else :medium, seed)
+  save(made, folder)
+  wording.transcript(made)
+}
+
+// Counts with spaces between them look like stray operands, and a misspelt grade is noticed before
+// its clash with a booklet. Neither error would name the option that's at fault.
+fn clarified(take error: cli.Error) -> cli.Error {
+  wants_booklet = Env.args().any(arg => arg.cut('=').0 == "--booklet")
+  if wants_booklet and (error.reason is :no_operands or error.name == "--grade") {
+    return cli.invalid("missing-room", "--booklet takes four counts with no spaces, and no --grade")
+  }
+
+  error
+}
+
+fn main() -> u8 {
+  options = cli.read<Options>("missing-room") catch e { return cli.report(clarified(e)) }
+  text = make_and_save(options) catch e { return io.report(1, "missing-room: {e}") }
+  Console.print(text)
   0
 }

@@ -1,7 +1,13 @@
 // These tests run the real main on a simulated machine.
-import server/scenarios { CommandResult, read_file, run_command, write_file }
+import server/scenarios { CommandResult, main_host, read_file, run_command, write_file }
 
 fn with_tool(scene: fn()) { scenarios.run(main, autostart: false, scene) }
+
+fn saved_files() -> List<Text> {
+  var names = List<Text>()
+  main_host().edit_disk(disk => { names = disk.files.keys().sorted() })
+  names
+}
 
 test "it prints the riddle that was asked for" with scenarios {
   with_tool(() => {
@@ -51,5 +57,57 @@ test "it says so if it can't save" with scenarios {
     outcome = run_command("-g easy -o book")
     expect outcome.exit_code == 1 and outcome.stdout == ""
     expect outcome.stderr.starts_with("missing-room: \"book")
+  })
+}
+
+test "a booklet's pages are saved in a folder of its own, and its list is printed" with scenarios {
+  (option, folder) =
+    each(("", "booklet-4-2-1-0-0"), ("--out book/june", "book/june/booklet-4-2-1-0-0"))
+  with_tool(() => {
+    chosen = booklet.choose(Counts { by_grade: [2, 1, 0, 0] }, 4)
+    expect run_command("--booklet 2,1,0,0 --seed 4 {option}")
+      == CommandResult { stdout: chosen.listing() + "\n" }
+    expected = pages.lay_out(chosen.riddles)
+    names = List.filled_by(expected.size, at => "{folder}/page-00{at + 1}.svg")
+    expect saved_files() == names
+    for at, name in names { expect read_file(name) == expected[at] }
+  })
+}
+
+test "a booklet with a fresh seed can be made again from its number" with scenarios {
+  with_tool(() => {
+    first = run_command("--booklet 1,0,0,0")
+    expect run_command("--booklet 1,0,0,0") != first
+    expect run_command("--booklet 1,0,0,0 -s {first.stdout.words().list()[3]}") == first
+  })
+}
+
+test "a wrong booklet is refused by name, and nothing is saved" with scenarios {
+  arguments = each(
+    "0,0,0,0",
+    "1,21,0,0",
+    "1,0,0,0 --grade medium",
+    "1,0,0,0 -g trivial",
+    "1,1,1",
+    "1,1,1,1,1",
+    "-1,2,0,0",
+    "4 3 2 1",
+    "4, 3, 2, 1",
+    "",
+  )
+  with_tool(() => {
+    outcome = run_command("--booklet {arguments} --seed 1")
+    expect outcome.exit_code == 2 and outcome.stdout == "" and outcome.stderr.contains("--booklet")
+    expect saved_files() == []
+  })
+}
+
+test "no list is printed if a page can't be saved" with scenarios {
+  obstacle = each("booklet-1-1-0-0-0", "booklet-1-1-0-0-0/page-003.svg/in-the-way")
+  with_tool(() => {
+    write_file(obstacle, "")
+    outcome = run_command("--booklet 1,0,0,0 -s 1")
+    expect outcome.exit_code == 1 and outcome.stdout == ""
+    expect outcome.stderr.contains("booklet-1-1-0-0-0")
   })
 }
