@@ -33,12 +33,38 @@ pub type Booklet {
   passed_over: List<Twin>,
   next_free: u64,
 }
+  claim has_no_twins(@riddles)
+
+spec fn has_no_twins(riddles: [Riddle]) -> Bool {
+  every pattern: twins.Pattern { riddles.count(made => twins.pattern(made) == pattern) <= 1 }
+}
 
 pub fn choose(counts: Counts, seed: u64) -> Booklet {
+  claim every grade: Grade {
+    result.riddles.count(made => made.puzzle.grade == grade) == counts.wanted(grade)
+  }
+
+  claim every at in 1..result.riddles.size {
+    (before, after) = (result.riddles[at - 1].puzzle, result.riddles[at].puzzle)
+    Int(before.grade) <= Int(after.grade) and before.steps.size <= after.steps.size
+  }
+
   var taken = List<Riddle>(), passed_over = List<Twin>(), most_tried: u64 = 0
-  for grade in Grade.all {
+  for done, grade in Grade.all {
+    invariant has_no_twins(taken)
+    invariant every other: Grade {
+      count_of(other, taken) == if Int(other) < done { counts.wanted(other) } else { 0 }
+    }
+
+    spec earlier = taken
     var tried: u64 = 0
-    while taken.count(made => made.puzzle.grade == grade) < counts.wanted(grade) {
+    while count_of(grade, taken) < counts.wanted(grade) {
+      invariant has_no_twins(taken)
+      invariant count_of(grade, taken) <= counts.wanted(grade)
+      invariant every other: Grade {
+        other == grade or count_of(other, taken) == count_of(other, earlier)
+      }
+
       made = riddle.make(grade, seed +% tried)
       tried += 1
       if find_twin(taken, made) is some(at) {
@@ -54,6 +80,10 @@ pub fn choose(counts: Counts, seed: u64) -> Booklet {
   // A grade goes by the steps, so this keeps the grades in order. Ties stay in the order taken.
   taken.sort_by(made => made.puzzle.steps.size)
   Booklet { riddles: taken, passed_over, next_free: seed +% most_tried }
+}
+
+fn count_of(grade: Grade, riddles: [Riddle]) -> Size {
+  riddles.count(made => made.puzzle.grade == grade)
 }
 
 fn find_twin(taken: [Riddle], made: Riddle) -> Size? {

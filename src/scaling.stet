@@ -18,10 +18,26 @@ data Fit { percent: Int, is_sideways: Bool, lettering: Lettering, size: Point }
 // Returns none if the plan would be too small to read, even sideways.
 fn fit(size: Point, space: Point) -> Fit? {
   require size.x > 0, size.y > 0
+  claim if result is some(chosen) {
+    (width, height) = if chosen.is_sideways { (size.y, size.x) } else { (size.x, size.y) }
+    width * chosen.percent <= 100 * chosen.size.x <= 100 * space.x
+      and height * chosen.percent <= 100 * chosen.size.y <= 100 * space.y
+  }
+
+  // The smallest letters are at least 6 points, and 28 pixels between walls are at least 3 mm.
+  claim if result is some(chosen) {
+    chosen.lettering * chosen.percent * 72 >= 6 * 2540 * units_per_mm
+      and 28 * chosen.percent >= 300 * units_per_mm
+  }
+
+  // A plan that's at most 1.49 times the size of its space, either way round, is never refused.
+  claim if 100 * size.x <= 149 * space.x and 100 * size.y <= 149 * space.y { result is not none }
+  claim if 100 * size.y <= 149 * space.x and 100 * size.x <= 149 * space.y { result is not none }
 
   for is_sideways in [false, true] {
     (width, height) = if is_sideways { (size.y, size.x) } else { (size.x, size.y) }
-    percent = min(min(100 * space.x / width, 100 * space.y / height), most_percent)
+    percent =
+      min(min(percent_to_fit(width, space.x), percent_to_fit(height, space.y)), most_percent)
     if percent < least_percent { continue }
     return Fit {
       percent,
@@ -32,6 +48,13 @@ fn fit(size: Point, space: Point) -> Fit? {
   }
 
   none
+}
+
+fn percent_to_fit(length: Int, space: Int) -> Int {
+  require length > 0
+  claim if length * least_percent <= 100 * space { result >= least_percent }
+
+  100 * space / length
 }
 
 // The plan with `steps` filled in. It's centred across `space`, and takes only the height it needs.
