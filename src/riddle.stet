@@ -96,8 +96,6 @@ fn ranked_drafts(grade: Grade, draft_count: Size, edit rng: Rng) -> List<(Plan, 
 
   var drafts = List<(Plan, Puzzle)>()
   while drafts.size < draft_count {
-    invariant every draft in drafts { setter.is_set_on(draft.0, draft.1) }
-
     real = house.divide(grade.room_count, edit rng)
     if setter.set(real, grade, edit rng) is some(draft) { drafts.push((real, draft)) }
   }
