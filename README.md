@@ -27,6 +27,18 @@ Each step uses one of these:
 - Rooms that make a larger rectangle add up to its area.
 - Rooms of equal width have areas in the ratio of their depths, and likewise for equal depth.
 
+## Booklets
+
+    tmp/main --booklet 4,3,2,1 --seed 7 --out book
+
+This makes a booklet of 4 easy, 3 medium, 2 hard and 1 fiendish riddles, and saves its A4 pages as `book/booklet-7-4-3-2-1/page-001.svg` and onward. Each count is 0 to 20, they can't all be 0, and `--grade` can't go with them. The largest booklet takes about 40 seconds, and has about 185 pages.
+
+Each grade tries numbers upward from the seed, and passes over any twin of a riddle that's already taken. Twins have their rooms, clues and unknown between the same lines of walls, once one is turned or mirrored. Puzzles are numbered by grade, then by fewest steps, then in the order taken.
+
+The puzzles come first, with easy ones two to a page, then a hint for each, and then the keys. Each puzzle names the pages of its hint and key. Print the pages at full size: they keep 15 mm blank at each edge, and no lettering is under 6 points. A plan that has to shrink gets larger labels, and a very wide one lies sideways.
+
+The command prints each puzzle's caption and answer, the twins that it passed over, and the next free number, where the next booklet can start. If a page can't be saved, it exits with 1 and prints no list.
+
 ## Extending walls
 
 The key uses only whole rooms, but a reader may extend a wall across a room, and use any rectangle whose sides lie on the lines of walls. A riddle is passed over if that reader could do without one of its clues, or solve it in fewer steps than its grade's least. A shortcut that stays within the grade is allowed.
@@ -68,3 +80,22 @@ The proofs stop at a riddle's walls, clues and steps, before they become words a
 - A number keeps its text and pictures from one version to the next (src/kept.tests, test/kept.sh).
 - The grades' boundaries are those in the table.
 - A run finishes within 10 seconds. A fiendish riddle usually takes just over one, and the slowest of the first 3,000 (number 577) took under six.
+
+### In a booklet
+
+A booklet's riddles are made as single ones are, so they pass the same checks and have the same proofs.
+
+**Proved** (src/booklet.stet, src/scaling.stet):
+
+- As many riddles of each grade are chosen as were asked for, and they're in order of grade and then of steps.
+- No two of them have the same pattern. That riddles have the same pattern exactly when they're twins is only tested, against a model that turns and mirrors them (src/twins.tests).
+- The scale that's chosen for a plan keeps its frame within the space that it's given, makes 28 pixels at least 3 mm, and makes the chosen size of lettering at least 6 points. That the drawing keeps to its frame, those 28 pixels and that lettering is only tested.
+
+**Checked on every run,** before any page is saved: each heading, plan, hint and row of steps has space on its page. A plan that's too large to read even sideways would stop the run with exit code 101. That takes one of more than about 1,790 by 1,330 pixels, or 1,330 by 800 for an easy puzzle. The widest and tallest seen are 1,510 and 1,068, and among easy puzzles 883 and 651.
+
+**Only tested,** mostly by reading the pages back (src/pages.tests, src/printer.tests):
+
+- Which numbers are tried, the order of puzzles with equally many steps, and the printed list.
+- Each puzzle appears once, with its own hint and key on the pages that it names. No page before the keys shows a value that isn't a clue.
+- Each plan has the same walls, names and values as on the riddle's own sheet, and each key has every step, whole and in order.
+- The margins are blank, no lettering is under 6 points, walls are 3 mm apart, and nothing runs over a label.
