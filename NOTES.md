@@ -1,7 +1,8 @@
 # Notes
 
 ## Open questions
-None.
+- Should a house that's square already, such as easy 88, keep its oblong step diagrams with `--square`? The ticket says that its pictures are the usual ones, but the usual diagrams are 132 by 96 pixels, which breaks rule 11. For now its plan sheet and its key's large plan are the usual ones, and its diagrams are square.
+- Is it right to refuse `--square` for a number whose square plan could be measured wherever its inner walls were tried? For now it exits 1, to keep rule 5. A larger square might save some, but the ticket sets the side.
 
 ## Rules that must always hold
 1. The measurements on the plan allow only one answer, and it's the one in the key.
@@ -14,6 +15,8 @@ None.
 8. A booklet has as many riddles of each grade as I asked for, and no two are twins.
 9. Each puzzle appears once in a booklet, with its own hint and key on the pages that it names. No page before the keys shows an area or length that isn't a clue.
 10. Everything in a booklet fits its page and can be read, and all that holds of a single riddle holds of it there.
+11. In every picture saved with `--square`, the house is drawn exactly as wide as it is deep.
+12. A number has the same rooms, names, clues, steps and answer with `--square` as without it.
 
 ## Other rules
 - A number keeps its riddle in later versions, with the same text and pictures, unless that riddle is found to be faulty. A run replaces the files that were saved under its grade and number.
@@ -29,9 +32,12 @@ None.
 - A reader who extends walls may use any rectangle whose four sides lie on the lines of walls, even if it cuts through rooms. The kinds of step, whole numbers and limits on ratios are the key's. Each value found is one step, and drawing a line is free.
 - A number whose riddle that reader would solve below its grade, or without one of its clues, gives another riddle of that grade, the same one every time.
 - The area of several rooms together appears in its step of the key, and not on the key's large plan.
-- Rooms are named by how large they're drawn, so a name gives nothing away.
+- Rooms are named by how large they're drawn without `--square`, so a name gives nothing away.
 - A booklet's counts are plain digits, with no sign or space. Its folder's name leaves out any leading zeros.
 - A booklet replaces pages of the same names in its folder, and removes nothing. If a page can't be saved, the pages before it stay.
 - An odd easy puzzle has its page to itself.
 - A booklet's plan is upright unless it would be too small to read. Then it's turned with its labels, so that its top is at the left of the page.
 - A key's heading stays on the same page as its plan. Its steps go two to a row in a booklet, and are read across.
+- With `--square`, the inner walls leave their places in proportion only if the plan could be measured there (rule 5). They then move the same way on every run, and no wall could go back toward its place by itself.
+- A room is drawn at least 136 pixels wide and 100 deep. If no square plan is found that way, a room with no depth arrow inside it may be as narrow as 100.
+- With `--square`, the house in a step's diagram is 132 pixels each way.
