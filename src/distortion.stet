@@ -7,10 +7,10 @@ import ./ruler
 const pixels_per_metre = 34.0
 
 // Walls that don't line up are at least this many pixels apart, so that nobody thinks they do.
-const smallest_offset = 28
+pub const smallest_offset = 28
 
 // A room has space for its name, its area and two arrows.
-fn smallest_side(axis: Axis) -> Int {
+pub fn smallest_side(axis: Axis) -> Int {
   if axis is :across { 136 } else { 100 }
 }
 

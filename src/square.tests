@@ -1,3 +1,4 @@
+import ./puzzle { Grade }
 import ./riddle
 
 test "a wall goes to the nearest pixel, and a half goes up" {
@@ -19,4 +20,52 @@ test "easy 25 is stretched across the page" {
 test "easy 88 is square already" {
   usual = riddle.make(:easy, 88).drawn
   expect stretched(usual) == usual
+}
+
+test "the walls stay in proportion if that fools a ruler" {
+  made = riddle.make(:easy, u64(each(1, 25, 88)))
+  expect redraw(made.drawn, made.puzzle) == stretched(made.drawn)
+}
+
+test "easy 7 could be measured once it's stretched, so its walls move a little" {
+  made = riddle.make(:easy, 7)
+  even = stretched(made.drawn)
+  expect even.xs == [0, 143, 358] and even.ys == [0, 160, 238, 358]
+  expect not fools_ruler(even, made.puzzle)
+  expect redraw(made.drawn, made.puzzle)
+    == Plan { ..even, xs: [0, 146, 358], ys: [0, 156, 241, 358] }
+}
+
+test "no square plan of easy 2611 is found that fools a ruler" {
+  made = riddle.make(:easy, 2611)
+  expect redraw(made.drawn, made.puzzle) is none
+}
+
+test "a wall stays 28 pixels from the next, and leaves rooms 136 wide and 100 deep" {
+  floor = Plan([
+    plan.rect(0, 0, 200, 250),
+    plan.rect(200, 0, 500, 250),
+    plan.rect(0, 250, 300, 500),
+    plan.rect(300, 250, 500, 500),
+  ])
+  (axis, wall, least, most) =
+    each((Axis.across, 1, 136, 272), (Axis.across, 2, 228, 364), (Axis.down, 1, 100, 400))
+  for at in -10..510 {
+    expect (with_wall_at(floor, axis, wall, at) is not none) == (least <= at <= most)
+  }
+}
+
+test "no wall that has moved could go a pixel back" (grade: Grade, seed: u64) {
+  set_time_limit(120s)
+  made = riddle.make(grade, seed, draft_count: 1)
+  floor = redraw(made.drawn, made.puzzle) else return
+  expect fools_ruler(floor, made.puzzle)
+  for axis in Axis.all {
+    for wall, home in stretched(made.drawn).walls(axis) {
+      at = floor.walls(axis)[wall]
+      if at != home and with_wall_at(floor, axis, wall, at + (home - at).sign()) is some(nearer) {
+        expect not fools_ruler(nearer, made.puzzle)
+      }
+    }
+  }
 }
