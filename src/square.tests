@@ -41,18 +41,37 @@ test "no square plan of easy 2611 is found that fools a ruler" {
   expect redraw(made.drawn, made.puzzle) is none
 }
 
-test "a wall stays 28 pixels from the next, and leaves rooms 136 wide and 100 deep" {
-  floor = Plan([
+fn offset_rooms() -> Plan {
+  Plan([
     plan.rect(0, 0, 200, 250),
     plan.rect(200, 0, 500, 250),
     plan.rect(0, 250, 300, 500),
     plan.rect(300, 250, 500, 500),
   ])
+}
+
+test "a wall stays 28 pixels from the next, and leaves rooms 136 wide and 100 deep" {
+  floor = offset_rooms()
   (axis, wall, least, most) =
     each((Axis.across, 1, 136, 272), (Axis.across, 2, 228, 364), (Axis.down, 1, 100, 400))
   for at in -10..510 {
-    expect (with_wall_at(floor, axis, wall, at) is not none) == (least <= at <= most)
+    expect (with_wall_at(floor, axis, wall, at, []) is not none) == (least <= at <= most)
   }
+}
+
+test "a room that may be narrow can be 100 pixels wide" {
+  floor = offset_rooms()
+  expect with_wall_at(floor, :across, 1, 100, [floor.rooms[0]]) is not none
+  expect with_wall_at(floor, :across, 1, 99, [floor.rooms[0]]) is none
+  expect with_wall_at(floor, :across, 1, 135, floor.rooms[1..]) is none
+}
+
+test "a room is narrowed only if nothing is found otherwise" {
+  (seed, is_narrowed) = each((0, false), (5, false), (35, true), (61, true), (68, true))
+  made = riddle.make(:easy, u64(seed))
+  floor = redraw(made.drawn, made.puzzle) else panic("it can be drawn square")
+  expect fools_ruler(floor, made.puzzle)
+  expect floor.rooms.any(room => floor.place(room).x.length() < 136) == is_narrowed
 }
 
 test "no wall that has moved could go a pixel back" (grade: Grade, seed: u64) {
@@ -63,7 +82,8 @@ test "no wall that has moved could go a pixel back" (grade: Grade, seed: u64) {
   for axis in Axis.all {
     for wall, home in stretched(made.drawn).walls(axis) {
       at = floor.walls(axis)[wall]
-      if at != home and with_wall_at(floor, axis, wall, at + (home - at).sign()) is some(nearer) {
+      if at != home
+          and with_wall_at(floor, axis, wall, at + (home - at).sign(), []) is some(nearer) {
         expect not fools_ruler(nearer, made.puzzle)
       }
     }
