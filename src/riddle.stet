@@ -10,6 +10,7 @@ import ./puzzle { Grade, Puzzle }
 import ./ruler
 import ./setter
 import ./soundness { Walls, is_true, walls_of }
+import ./square
 
 const drafts_to_compare = 60
 
@@ -26,6 +27,7 @@ pub type Riddle {
   pub readonly puzzle: Puzzle,
   pub readonly drawn: Plan,
   pub readonly names: List<Text>,
+  pub readonly is_squared: Bool = false,  // Whether every picture is to show the house square.
   real: ProofOnly<Plan>,
 }
   claim setter.is_set_on(@real, @puzzle)
@@ -68,6 +70,12 @@ pub proof fn exactly_one_answer(made: Riddle, other: Walls) {
 
 pub fn Riddle.name_of(self, room: Rect) -> Text {
   @names[@drawn.rooms.find(room) else panic("only rooms have names")]
+}
+
+// The same riddle with its house drawn square, or none if no such drawing fooled a ruler.
+pub fn Riddle.squared(self) -> Riddle? {
+  drawn = try square.redraw(@drawn, @puzzle)
+  Riddle { ..self, drawn, is_squared: true }
 }
 
 pub fn make(grade: Grade, seed: u64, draft_count: Size = drafts_to_compare) -> Riddle {

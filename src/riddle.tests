@@ -92,9 +92,7 @@ test "measuring easy riddle 92 to the nearest metre doesn't give its answer" {
   }
 }
 
-test "averaged scales miss by a tenth, and rounded sides miss too" (grade: Grade, seed: u64) {
-  set_time_limit(120s)
-  made = make(grade, seed, draft_count: 1)
+fn expect_averages_and_rounding_to_miss(made: Riddle) {
   answer = F64(made.puzzle.answer().value)
   lengths = made.puzzle.clues.filter(clue => clue.quantity is :length(_, _))
   if lengths.size < made.puzzle.clues.size {
@@ -106,6 +104,36 @@ test "averaged scales miss by a tenth, and rounded sides miss too" (grade: Grade
       expect rounded_side(made, :across, a) * rounded_side(made, :down, b) != answer
     }
   }
+}
+
+test "averaged scales miss by a tenth, and rounded sides miss too" (grade: Grade, seed: u64) {
+  set_time_limit(120s)
+  expect_averages_and_rounding_to_miss(make(grade, seed, draft_count: 1))
+}
+
+fn expect_same_but_square(usual: Riddle, made: Riddle) {
+  expect (made.seed, made.puzzle, made.drawn.rooms, made.names)
+    == (usual.seed, usual.puzzle, usual.drawn.rooms, usual.names)
+  for axis in Axis.all {
+    walls = made.drawn.walls(axis)
+    expect walls.first() == 0 and walls.last() == (usual.drawn.xs + usual.drawn.ys).max()
+    for wall in 1..walls.size { expect walls[wall] - walls[wall - 1] >= 28 }
+  }
+
+  expect_a_ruler_to_miss(made)
+  expect_averages_and_rounding_to_miss(made)
+}
+
+test "any squared riddle is the same one, and can't be measured" (grade: Grade, seed: u64) {
+  set_time_limit(120s)
+  usual = make(grade, seed, draft_count: 1)
+  if usual.squared() is some(made) { expect_same_but_square(usual, made) }
+}
+
+test "the first 40 easy riddles can all be squared" {
+  set_time_limit(120s)
+  usual = make(:easy, u64(each(0..40)))
+  expect_same_but_square(usual, usual.squared() else panic("it was refused"))
 }
 
 // The model has to find a chain as long as the key, so it can't pass by finding nothing.
