@@ -4,21 +4,27 @@ import markup
 import ./chain { Step }
 import ./drawing { Figure, point }
 import ./plan { Axis, Plan, Positions, Rect, Span }
+import ./riddle { Riddle }
 import ./svg { Colour, Font, Point }
 import ./facts
-
-pub const size = Point { x: 160, y: 124 }
 
 // The space for lengths on each side of the house.
 const border = Point { x: 14, y: 14 }
 
-pub fn of_step(drawn: Plan, step: Step) -> Html {
-  small = Plan {
-    rooms: drawn.rooms,
-    xs: shrunk(drawn.xs, size.x - 2 * border.x),
-    ys: shrunk(drawn.ys, size.y - 2 * border.y),
-  }
+pub fn size(made: Riddle) -> Point {
+  Point { x: 160, y: if made.is_squared { 160 } else { 124 } }
+}
 
+fn small_plan(made: Riddle) -> Plan {
+  Plan {
+    rooms: made.drawn.rooms,
+    xs: shrunk(made.drawn.xs, size(made).x - 2 * border.x),
+    ys: shrunk(made.drawn.ys, size(made).y - 2 * border.y),
+  }
+}
+
+pub fn of_step(made: Riddle, step: Step) -> Html {
+  small = small_plan(made)
   var picture = drawing.block(small.place(small.outline()), :floor, 0)
 
   // Larger blocks go underneath, so that a whole doesn't hide its parts.

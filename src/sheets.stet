@@ -66,14 +66,16 @@ pub fn card_rows(made: Riddle, width: Int) -> List<Figure> {
 }
 
 fn card(made: Riddle, index: Size, width: Int) -> Figure {
+  diagram_size = diagrams.size(made)
+
   // Three letters take up to 19 pixels.
-  letters_per_line = F64((width - gutter - 22 - diagrams.size.x) * 3 / 19)
+  letters_per_line = F64((width - gutter - 22 - diagram_size.x) * 3 / 19)
   step = made.puzzle.steps[index]
   words = wording.explain(made, step)
   var picture =
     svg.line([Point { x: 0, y: 0 }, Point { x: width - gutter, y: 0 }], :grey, is_dotted: true)
   picture.add(drawing.badge(Point { x: 9, y: 20 }, index))
-  picture.add(svg.moved(Point { x: 22, y: 6 }, diagrams.of_step(made.drawn, step)))
+  picture.add(svg.moved(Point { x: 22, y: 6 }, diagrams.of_step(made, step)))
 
   var y = 20
   for (paragraph, font) in [
@@ -82,14 +84,14 @@ fn card(made: Riddle, index: Size, width: Int) -> Figure {
     (words.sum, Font { size: 15, colour: :found, is_bold: true, anchor: :start }),
   ] {
     for line in wrapping.at_spaces(paragraph, letters_per_line, word => F64(word.char_count())) {
-      picture.add(svg.text(Point { x: 22 + diagrams.size.x, y }, line, font))
+      picture.add(svg.text(Point { x: 22 + diagram_size.x, y }, line, font))
       y += 15
     }
 
     y += 4
   }
 
-  Figure { size: Point { x: width, y: max(y, diagrams.size.y + 6) }, content: picture }
+  Figure { size: Point { x: width, y: max(y, diagram_size.y + 6) }, content: picture }
 }
 
 // Puts the heading above the plan and `footer` below it, on a page that's as wide as `footer`.

@@ -3,7 +3,7 @@ import ./svg { Colour }
 import ./viewer { Mark }
 import ./arrows
 import ./cards
-import ./plan { Axis }
+import ./plan { Axis, Plan, Rect }
 
 // The words of each text element, in order.
 fn labels(sheet: Str) -> List<Text> {
@@ -125,8 +125,7 @@ test "values are in place on every kind of arrow" {
   }
 }
 
-test "the key's cards are numbered in reading order, each with its own step's words and diagram" {
-  made = riddle.make(each(Grade.all), u64(each(0..10)), draft_count: 1)
+fn expect_cards_in_order(made: Riddle) {
   page = viewer.shapes(key_sheet(made))
   on_plan = viewer.large_plan(page)
   badges = page.filter(shape => shape.tag == "circle" and not on_plan.has(shape))
@@ -134,6 +133,11 @@ test "the key's cards are numbered in reading order, each with its own step's wo
   for at, badge in badges.sorted_by(badge => badge.points[0]) {
     cards.expect_step(badge.group(page), made, at)
   }
+}
+
+test "the key's cards are numbered in reading order, each with its own step's words and diagram" {
+  made = riddle.make(each(Grade.all), u64(each(0..10)), draft_count: 1)
+  expect_cards_in_order(made)
 }
 
 test "the puzzle sheet has no words but its heading, its plan and its footer" {
@@ -175,4 +179,51 @@ test "only the unknown room is highlighted" {
   [room] = page.filter(shape => shape.has("fill", Colour.unknown.code)) else panic("not one room")
   (x, y) = (page.first_where(shape => shape.words == "?") else panic("no question mark")).points[0]
   expect room.bounds().contains(plan.rect(x, y, x + 1, y + 1))
+}
+
+// The space that the rooms cover in the large plan, and then in each step's diagram.
+fn houses(sheet: Str) -> List<Rect> {
+  rooms = viewer.shapes(sheet).filter(shape => shape.is_box(2) or shape.is_box(1))
+  rooms.group_by(room => room.groups).values().map(group => {
+    seen = Plan(group.map(room => room.bounds()))
+    seen.place(seen.outline())
+  })
+}
+
+fn sides(house: Rect) -> (Int, Int) { (house.x.length(), house.y.length()) }
+
+fn expect_square_sheets(usual: Riddle, made: Riddle) {
+  (width, depth) = sides(houses(plan_sheet(usual))[0])
+  large: List<(Int, Int)> = [(max(width, depth), max(width, depth))]
+  expect houses(plan_sheet(made)).map(sides) == large
+  on_key = houses(key_sheet(made))
+  expect on_key.map(sides) == large + List.filled(made.puzzle.steps.size, (132, 132))
+  expect on_key.all(house => on_key.count(other => other.overlaps(house)) == 1)
+
+  expect_values_in_place(made)
+  expect_cards_in_order(made)
+  viewer.expect_legible(plan_sheet(made))
+  viewer.expect_legible(key_sheet(made))
+}
+
+test "every house on any squared riddle's sheets is square" (grade: Grade, seed: u64) {
+  set_time_limit(120s)
+  usual = riddle.make(grade, seed, draft_count: 1)
+  if usual.squared() is some(made) { expect_square_sheets(usual, made) }
+}
+
+test "square sheets can be read whether walls were stretched, moved or brought closer" {
+  set_time_limit(120s)
+  usual = riddle.make(:easy, u64(each(1, 25, 88, 0, 7, 35, 61, 68)))
+  expect_square_sheets(usual, usual.squared() else panic("it was refused"))
+}
+
+test "a house that's square already keeps its large plans, and only its diagrams change" {
+  usual = riddle.make(:easy, 88)
+  made = usual.squared() else panic("it was refused")
+  expect plan_sheet(made) == plan_sheet(usual)
+  expect viewer.large_plan(viewer.shapes(key_sheet(made)))
+    == viewer.large_plan(viewer.shapes(key_sheet(usual)))
+  expect houses(key_sheet(usual))[1..].map(sides) == List.filled(4, (132, 96))
+  expect houses(key_sheet(made))[1..].map(sides) == List.filled(4, (132, 132))
 }
