@@ -16,7 +16,10 @@ data Options {
   seed: u64?,        // the riddle's number, which is random if it's left out
   out: cli.File?,    // the folder to save in, in place of the current one
   booklet: Counts?,  // make A4 pages of so many easy, medium, hard and fiendish riddles, as 4,3,2,1
-} where grade is none or booklet is none, "--grade can't be used with --booklet"
+  square: Bool,      // draw the house square, and save the pictures under names of their own
+}
+  where grade is none or booklet is none, "--grade can't be used with --booklet",
+    not square or booklet is none, "--square can't be used with --booklet"
 
 Options is cli.Cli {
   grade as "-g --grade",
@@ -25,9 +28,17 @@ Options is cli.Cli {
   booklet as "--booklet COUNTS"
 }
 
+type NoSquarePlan {}
+
+NoSquarePlan is Shown {
+  fn text(self) -> LogLine {
+    "every square plan that was tried could be measured for the answer, so try another number"
+  }
+}
+
 // The files are named by the grade and the seed, so a run never replaces a different riddle.
 fn save(made: Riddle, folder: Path) {
-  name = "{made.puzzle.grade.name}-{made.seed}"
+  name = "{made.puzzle.grade.name}-{made.seed}{if made.is_squared { "-square" } else { "" }}"
   io.make_folders(folder)
   io.save("{folder}/{name}-plan.svg", sheets.plan_sheet(made))
   io.save("{folder}/{name}-key.svg", sheets.key_sheet(made))
@@ -50,7 +61,8 @@ fn make_and_save(options: Options) -> Text {
     return chosen.listing()
   }
 
-  made = riddle.make(options.grade else :medium, seed)
+  usual = riddle.make(options.grade else :medium, seed)
+  made = if options.square { usual.squared() else fail NoSquarePlan {} } else { usual }
   save(made, folder)
   wording.transcript(made)
 }
@@ -59,6 +71,13 @@ fn make_and_save(options: Options) -> Text {
 // its clash with a booklet. Neither error would name the option that's at fault.
 fn clarified(take error: cli.Error) -> cli.Error {
   wants_booklet = Env.args().any(arg => arg.cut('=').0 == "--booklet")
+
+  // No change to the counts or the grade would make this pair work.
+  wants_square = Env.args().any(arg => arg == "--square")
+  if wants_booklet and wants_square and error.reason is not :help {
+    return cli.invalid("missing-room", "--square can't be used with --booklet")
+  }
+
   if wants_booklet and (error.reason is :no_operands or error.name == "--grade") {
     return cli.invalid("missing-room", "--booklet takes four counts with no spaces, and no --grade")
   }

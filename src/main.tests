@@ -111,3 +111,57 @@ test "no list is printed if a page can't be saved" with scenarios {
     expect outcome.stderr.contains("booklet-1-1-0-0-0")
   })
 }
+
+test "--square prints the usual text, and saves only the two square pictures" with scenarios {
+  (option, folder) = each(("", ""), ("--out column", "column/"))
+  with_tool(() => {
+    usual = riddle.make(:easy, 7)
+    made = usual.squared() else panic("it was refused")
+    expect run_command("-g easy -s 7 --square {option}")
+      == CommandResult { stdout: wording.transcript(usual) + "\n" }
+    expect saved_files() == ["{folder}easy-7-square-key.svg", "{folder}easy-7-square-plan.svg"]
+    expect read_file("{folder}easy-7-square-plan.svg") == sheets.plan_sheet(made)
+    expect read_file("{folder}easy-7-square-key.svg") == sheets.key_sheet(made)
+  })
+}
+
+test "nothing is printed or saved if the square pictures can't be made" with scenarios {
+  with_tool(() => {
+    outcome = run_command("-g easy -s 2611 --square")
+    expect outcome.exit_code == 1 and outcome.stdout == "" and saved_files() == []
+    expect outcome.stderr.starts_with("missing-room: every square plan")
+  })
+}
+
+test "no riddle is printed if a square picture can't be saved" with scenarios {
+  name = each("easy-1-square-plan.svg", "easy-1-square-key.svg")
+  with_tool(() => {
+    write_file("{name}/in-the-way", "")
+    outcome = run_command("-g easy -s 1 --square")
+    expect outcome.exit_code == 1 and outcome.stdout == "" and outcome.stderr.contains(name)
+  })
+}
+
+test "--square with --booklet is refused by name, and nothing is saved" with scenarios {
+  arguments = each(
+    "--square --booklet 1,0,0,0",
+    "--booklet=1,0,0,0 --square",
+    "--booklet 1,0,0,0 --square -g easy",
+    "--booklet 0,0,0,0 --square",
+    "--square --booklet 4 3 2 1",
+  )
+  with_tool(() => {
+    outcome = run_command("{arguments} --seed 1")
+    expect outcome.exit_code == 2 and outcome.stdout == "" and saved_files() == []
+    expect outcome.stderr.contains("--square can't be used with --booklet")
+  })
+}
+
+test "--square takes no value, and is in the help" with scenarios {
+  with_tool(() => {
+    expect run_command(each("--square=yes", "--square yes")).exit_code == 2
+    help = run_command("--help")
+    expect help.exit_code == 0 and help.stdout.contains("  --square  ")
+    expect run_command("--square --booklet 1,0,0,0 --help") == help
+  })
+}
