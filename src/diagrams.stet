@@ -5,6 +5,7 @@ import ./chain { Step }
 import ./drawing { Figure, point }
 import ./plan { Axis, Plan, Positions, Rect, Span }
 import ./riddle { Riddle }
+import ./square
 import ./svg { Colour, Font, Point }
 import ./facts
 
@@ -16,6 +17,8 @@ pub fn size(made: Riddle) -> Point {
 }
 
 fn small_plan(made: Riddle) -> Plan {
+  claim if made.is_squared { square.has_side(result, 132) }
+
   Plan {
     rooms: made.drawn.rooms,
     xs: shrunk(made.drawn.xs, size(made).x - 2 * border.x),

@@ -35,6 +35,7 @@ pub type Riddle {
   claim ruler.misleads(@drawn, @puzzle.clues, @puzzle.answer())
   claim fairness.needs_every_clue(@drawn, @puzzle)
   claim fairness.keeps_grade(@drawn, @puzzle)
+  claim if @is_squared { square.has_side(@drawn, square.longer_side(@drawn)) }
 
 pub fn Riddle.new(
   seed: u64,
@@ -74,6 +75,11 @@ pub fn Riddle.name_of(self, room: Rect) -> Text {
 
 // The same riddle with its house drawn square, or none if no such drawing fooled a ruler.
 pub fn Riddle.squared(self) -> Riddle? {
+  claim if result is some(made) { made.is_squared and square.is_square_of(made.drawn, @drawn) }
+  claim if result is some(made) {
+    made.seed == @seed and made.puzzle == @puzzle and made.names == @names
+  }
+
   drawn = try square.redraw(@drawn, @puzzle)
   Riddle { ..self, drawn, is_squared: true }
 }

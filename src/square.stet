@@ -12,8 +12,29 @@ const tries_per_pixel = 200
 // This is wide enough for a room's name, its area and the arrow for its width.
 const narrowest_room = 100
 
+// Whether the outer walls along one axis are at 0 and `length`.
+spec fn runs_to(walls: [Int], length: Int) -> Bool { walls.first() == 0 and walls.last() == length }
+
+pub spec fn has_side(floor: Plan, side: Int) -> Bool {
+  runs_to(floor.xs, side) and runs_to(floor.ys, side)
+}
+
+pub spec fn longer_side(floor: Plan) -> Int { max(floor.xs.last() else 0, floor.ys.last() else 0) }
+
+// Whether `floor` has the rooms and walls of `drawn`, in a square on its longer side.
+pub spec fn is_square_of(floor: Plan, drawn: Plan) -> Bool {
+  floor.rooms == drawn.rooms
+    and floor.xs.size == drawn.xs.size
+    and floor.ys.size == drawn.ys.size
+    and has_side(floor, longer_side(drawn))
+}
+
 // Returns none if no square plan was found that fools a ruler.
 pub fn redraw(drawn: Plan, made: Puzzle) -> Plan? {
+  claim if result is some(floor) { is_square_of(floor, drawn) }
+  claim if result is some(floor) { misleads(floor, made) }
+  claim if misleads(stretched(drawn), made) { result == stretched(drawn) }
+
   even = stretched(drawn)
   if fools_ruler(even, made) { return even }
 
@@ -34,12 +55,30 @@ fn rooms_without_depth_arrows(floor: Plan, made: Puzzle) -> List<Rect> {
   floor.rooms.filter(room => depths.all(arrow => arrow.place != :inside(room)))
 }
 
+spec fn misleads(floor: Plan, made: Puzzle) -> Bool {
+  ruler.misleads(floor, made.clues, made.answer())
+}
+
 fn fools_ruler(floor: Plan, made: Puzzle) -> Bool {
+  claim result == misleads(floor, made)
+
   ruler.is_fooled(floor, made.clues, made.answer())
+}
+
+// Whether each wall is less than half a pixel before its exact place, or at most half a pixel
+// after.
+spec fn is_in_proportion(moved: [Int], walls: [Int]) -> Bool {
+  (side, length) = (moved.last() else 0, walls.last() else 0)
+  moved.size == walls.size and every wall in 0..walls.size {
+    -length < 2 * (moved[wall] * length - walls[wall] * side) <= length
+  }
 }
 
 // Stretches the shorter side to match the longer one, and the inner walls in proportion.
 fn stretched(drawn: Plan) -> Plan {
+  claim is_square_of(result, drawn)
+  claim is_in_proportion(result.xs, drawn.xs) and is_in_proportion(result.ys, drawn.ys)
+
   house = drawn.place(drawn.outline())
   side = max(house.x.to, house.y.to)
   Plan { rooms: drawn.rooms, xs: scaled(drawn.xs, side), ys: scaled(drawn.ys, side) }
@@ -48,13 +87,27 @@ fn stretched(drawn: Plan) -> Plan {
 // Each wall goes to the nearest pixel, with halves rounded up.
 fn scaled(walls: [Size], side: Size) -> Positions {
   require walls.first() == 0
+  claim runs_to(result, side) and is_in_proportion(result, walls)
 
   length = walls[walls.size - 1]
   walls.map(at => (2 * at * side + length) / (2 * length))
 }
 
+spec fn has_same_ends(a: [Int], b: [Int]) -> Bool {
+  a.size == b.size and a.first() == b.first() and a.last() == b.last()
+}
+
+// Whether nothing but inner walls has moved.
+spec fn keeps_outline(moved: Plan, floor: Plan) -> Bool {
+  moved.rooms == floor.rooms
+    and has_same_ends(moved.xs, floor.xs)
+    and has_same_ends(moved.ys, floor.ys)
+}
+
 // Moves one inner wall after another at random, ever further from `even`, until a ruler is fooled.
 fn wander(even: Plan, made: Puzzle, may_narrow: [Rect]) -> Plan? {
+  claim if result is some(found) { keeps_outline(found, even) and misleads(found, made) }
+
   // The seed is fixed, so that a number always has the same pictures.
   var rng = random.new(0), floor = even
   for reach in 1..even.place(even.outline()).x.length() {
@@ -74,12 +127,17 @@ fn wander(even: Plan, made: Puzzle, may_narrow: [Rect]) -> Plan? {
 
 // Brings each wall back toward its place in `even`, as far as it can go with a ruler still fooled.
 fn settled(take floor: Plan, even: Plan, made: Puzzle, may_narrow: [Rect]) -> Plan {
+  claim keeps_outline(result, old floor)
+  claim if misleads(old floor, made) { misleads(result, made) }
+
   loop {
     floor = one_wall_nearer(floor, even, made, may_narrow) else return floor
   }
 }
 
 fn one_wall_nearer(floor: Plan, even: Plan, made: Puzzle, may_narrow: [Rect]) -> Plan? {
+  claim if result is some(moved) { keeps_outline(moved, floor) and misleads(moved, made) }
+
   for axis in Axis.all {
     for wall in 1..even.walls(axis).size - 1 {
       home = even.walls(axis)[wall]
@@ -97,6 +155,8 @@ fn one_wall_nearer(floor: Plan, even: Plan, made: Puzzle, may_narrow: [Rect]) ->
 
 // Returns none if two walls would seem to line up, or a room would be too small for its labels.
 fn with_wall_at(floor: Plan, axis: Axis, wall: Size, at: Int, may_narrow: [Rect]) -> Plan? {
+  claim if result is some(moved) { keeps_outline(moved, floor) }
+
   var walls: List<Size> = copy floor.walls(axis)
   if min(at - walls[wall - 1], walls[wall + 1] - at) < smallest_offset { return none }
   walls[wall] = at
