@@ -89,3 +89,9 @@ test "no wall that has moved could go a pixel back" (grade: Grade, seed: u64) {
     }
   }
 }
+
+test "the Bedroom of medium 42 may not be narrowed, since its depth is shown inside it" {
+  made = riddle.make(:medium, 42)
+  expect rooms_without_depth_arrows(made.drawn, made.puzzle)
+    == made.drawn.rooms.filter(room => made.name_of(room) != "Bedroom")
+}

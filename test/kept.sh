@@ -30,3 +30,16 @@ expect_kept hard 13 1793424878
 expect_kept hard 23 4220313946
 expect_kept fiendish 7 2471060811
 expect_kept fiendish 96 3061746537
+
+expect_square_kept() {
+  "$PROGRAM" --grade "$1" --seed "$2" --square > printed
+  sum=$(cat printed "$1-$2-square-plan.svg" "$1-$2-square-key.svg" | cksum)
+  [ "${sum%% *}" = "$3" ] || { echo "square $1 $2 has changed" >&2; exit 1; }
+}
+
+# Easy 1 is only stretched. The others' walls have moved, and the last two have a narrowed room.
+expect_square_kept easy 1 1643511836
+expect_square_kept hard 5 1506108046
+expect_square_kept fiendish 2 200176996
+expect_square_kept easy 35 211781361
+expect_square_kept medium 42 2029365288
