@@ -2,7 +2,7 @@
 
 ## Open questions
 - Should a house that's square already, such as easy 88, keep its oblong step diagrams with `--square`? The ticket says that its pictures are the usual ones, but the usual diagrams are 132 by 96 pixels, which breaks rule 11. For now its plan sheet and its key's large plan are the usual ones, and its diagrams are square.
-- Is it right to refuse `--square` for a number whose square plan could be measured wherever its inner walls were tried? For now it exits 1, to keep rule 5. A larger square might save some, but the ticket sets the side.
+- Is it right to refuse `--square` for the rare number, such as easy 2611, whose square plan fails the checks on measuring wherever its inner walls are tried? For now it exits 1, to keep rule 5. A larger square might save some, but the ticket sets the side.
 
 ## Rules that must always hold
 1. The measurements on the plan allow only one answer, and it's the one in the key.

@@ -11,7 +11,7 @@ The last command saves two pictures, and prints the clues and the key as text:
 - `book/hard-7-plan.svg` is the puzzle.
 - `book/hard-7-key.svg` is the same plan with its values filled in and numbered, above a diagram and a sentence for each step.
 
-Without `--out`, they go in the current folder. The seed is printed on both as the riddle's number. The exit code is 1 if a file can't be saved, 2 for a wrong option, and 101 if the text can't be printed.
+Without `--out`, they go in the current folder. The seed is printed on both as the riddle's number. The exit code is 1 if a file can't be saved or a square house can't be drawn, 2 for a wrong option, and 101 if the text can't be printed.
 
 | Grade | Steps in the key | Rooms |
 |-|-|-|
@@ -26,6 +26,14 @@ Each step uses one of these:
 - Rooms between the same walls share a length, and lengths that meet at a wall add up.
 - Rooms that make a larger rectangle add up to its area.
 - Rooms of equal width have areas in the ratio of their depths, and likewise for equal depth.
+
+## Square houses
+
+    tmp/main --square --grade easy --seed 1
+
+This prints the usual text, and saves only `easy-1-square-plan.svg` and `easy-1-square-key.svg`. The house is square on both, and in each step's diagram. Its shorter side is stretched to match its longer one, and the inner walls go along in proportion. `--square` can't go with `--booklet`.
+
+**For about half of all numbers, the stretch alone would fail the checks on measuring** that are listed below. The inner walls are then moved within the same square until it passes them. If no such plan is found, the run exits with 1, saves nothing and prints no riddle. That happened to 6 of about 10,000 riddles: easy 2611, 4382 and 5132, and medium 487, 951 and 1686.
 
 ## Booklets
 
@@ -80,6 +88,22 @@ The proofs stop at a riddle's walls, clues and steps, before they become words a
 - A number keeps its text and pictures from one version to the next (src/kept.tests, test/kept.sh).
 - The grades' boundaries are those in the table.
 - A run finishes within 10 seconds. A fiendish riddle usually takes just over one, and the slowest of the first 3,000 (number 577) took under six.
+
+### With a square house
+
+All that's checked and proved above holds of the square plan too. The checks on measuring are run again on it.
+
+**Proved** (src/square.stet, src/riddle.stet, src/diagrams.stet), unless the number is refused:
+
+- It has the same rooms, names, clues, steps and answer as without `--square`.
+- The plan's outer walls make a square on the usual plan's longer side, and a diagram's make one of 132 pixels.
+- If the stretch alone passes the checks on measuring, that's the plan, with each wall at its nearest pixel and halves rounded up.
+
+**Only tested:**
+
+- Every house in the saved pictures is square, with its values in place and nothing running over a label. That's read back from the SVG (src/sheets.tests).
+- Walls stay 28 pixels apart, and no wall that has moved could go a pixel back.
+- The search usually finds a plan. It's a random one with a fixed seed, so a refusal doesn't show that there's none.
 
 ### In a booklet
 
