@@ -68,14 +68,15 @@ The check for a spare clue is a full search at every grade, and so is the check 
 
 **Proved** of every riddle (src/riddle.stet):
 
-- It has passed those six checks, and the check of the scales accepts exactly the drawings where they all miss the same way by more than a tenth. That the check of rounded sides and the two with walls extended find what they should is only tested.
+- The first three rules above hold: the steps use whole numbers and known facts, every clue and step is used, and measuring misses by more than a tenth.
+- It has passed the last three checks too. That those catch all that they should is only tested.
 - Its clues, its key and its drawing all come from one house. Every clue and every step's result is true of that house, so there is an answer.
 - There's no other answer. However the walls are placed, even at fractions of a metre, if the clues are true then so is the result of every step (src/soundness.stet).
 - The unknown is the area of one of the drawn rooms, and no clue gives it.
 - In the distorted plan, the same walls line up and the same rooms touch as in that house.
-- It has the grade and the number that were asked for, and that grade goes by the number of steps in its key.
+- It has the grade and the number that were asked for, and that grade goes by the number of steps in its key. That the key is as short as it can be is only tested.
 
-The proofs stop at a riddle's walls, clues and steps, before they become words and pictures. They treat a house as rectangles between numbered walls, and say nothing of a run that panics or never ends.
+All the proofs, here and below, stop before a riddle becomes words and pictures. Reading the options and acting on them, wording the key, and drawing and saving the SVG are only tested. Nor is it proved that a run finishes, or never crashes.
 
 **Only tested:**
 
@@ -93,11 +94,11 @@ The proofs stop at a riddle's walls, clues and steps, before they become words a
 
 All that's checked and proved above holds of the square plan too. The checks on measuring are run again on it.
 
-**Proved** (src/square.stet, src/riddle.stet, src/diagrams.stet), unless the number is refused:
+**Proved** of every riddle for which a square plan is found (src/square.stet, src/riddle.stet, src/diagrams.stet):
 
 - It has the same rooms, names, clues, steps and answer as without `--square`.
-- The plan's outer walls make a square on the usual plan's longer side, and a diagram's make one of 132 pixels.
-- If the stretch alone passes the checks on measuring, that's the plan, with each wall at its nearest pixel and halves rounded up.
+- The house is square, and each side is as long as the usual plan's longer one. In a step's diagram, it's 132 pixels each way.
+- If the stretch alone passes the checks on measuring, the search leaves the inner walls in proportion, to the nearest pixel with halves rounded up. Otherwise they keep their order, but may move any distance.
 
 **Only tested:**
 
@@ -112,10 +113,10 @@ A booklet's riddles are made as single ones are, so they pass the same checks an
 **Proved** (src/booklet.stet, src/scaling.stet):
 
 - As many riddles of each grade are chosen as were asked for, and they're in order of grade and then of steps.
-- No two of them have the same pattern. That riddles have the same pattern exactly when they're twins is only tested, against a model that turns and mirrors them (src/twins.tests).
-- The scale that's chosen for a plan keeps its frame within the space that it's given, makes 28 pixels at least 3 mm, and makes the chosen size of lettering at least 6 points. That the drawing keeps to its frame, those 28 pixels and that lettering is only tested.
+- The program's check for twins finds none among them. That it spots every twin, and nothing else, is only tested (src/twins.tests).
+- A plan's scale is small enough for it to fit its space, and large enough that a gap of 28 pixels is at least 3 mm and its smallest letters are at least 6 points. That the drawing really has the size, gaps and letters that this counts on is only tested.
 
-**Checked on every run,** before any page is saved: each heading, plan, hint and row of steps has space on its page. A plan that's too large to read even sideways would stop the run with exit code 101. That takes one of more than about 1,790 by 1,330 pixels, or 1,330 by 800 for an easy puzzle. The widest and tallest seen are 1,510 and 1,068, and among easy puzzles 883 and 651.
+**Checked on every run,** before any page is saved: each heading, plan, hint and row of steps has space on its page. A plan that's too large to read even sideways would stop the run with exit code 101. That takes one of more than about 1,790 by 1,330 pixels, or 1,330 by 800 for an easy puzzle. The widest and tallest seen are 1,510 and 1,068, and among easy puzzles 918 and 705.
 
 **Only tested,** mostly by reading the pages back (src/pages.tests, src/printer.tests):
 
