@@ -1,8 +1,7 @@
 # Notes
 
 ## Open questions
-- Should a house that's square already, such as easy 88, keep its oblong step diagrams with `--square`? The ticket says that its pictures are the usual ones, but the usual diagrams are 132 by 96 pixels, which breaks rule 11. For now its plan sheet and its key's large plan are the usual ones, and its diagrams are square.
-- Is it right to refuse `--square` for the rare number, such as easy 2611, whose square plan fails the checks on measuring wherever its inner walls are tried? For now it exits 1, to keep rule 5. A larger square might save some, but the ticket sets the side.
+None.
 
 ## Rules that must always hold
 1. The measurements on the plan allow only one answer, and it's the one in the key.
@@ -40,4 +39,4 @@
 - A key's heading stays on the same page as its plan. Its steps go two to a row in a booklet, and are read across.
 - With `--square`, the inner walls leave their places in proportion only if the plan could be measured there (rule 5). They then move the same way on every run, and no wall could go back toward its place by itself.
 - A room is drawn at least 136 pixels wide and 100 deep. If no square plan is found that way, a room with no depth arrow inside it may be as narrow as 100.
-- With `--square`, the house in a step's diagram is 132 pixels each way.
+- With `--square`, the house in a step's diagram is 132 pixels each way, even if the house was square already.
