@@ -2,6 +2,7 @@
 import ./extended { Grid }
 import ./plan { Plan }
 import ./puzzle { Puzzle }
+import ./shortcut { Outcome }
 
 // A few fiendish puzzles would take too much of a run's 10 seconds to search in full. The limit is
 // a count and not a time, so that a number gives the same riddle on every machine.
@@ -12,10 +13,13 @@ pub fn needs_every_clue(floor: Plan, made: Puzzle) -> Bool {
   made.clues.all(spared => not grid.can_solve(made.clues.filter(clue => clue != spared), unknown))
 }
 
-// Whether the search finds no chain that's too short for the grade. If it gives up, the puzzle
-// stands, since a number only loses its riddle for a fault that was found.
-pub fn keeps_grade(floor: Plan, made: Puzzle) -> Bool {
+// Looks for a chain that's too short for the grade.
+pub fn seek_shortcut(floor: Plan, made: Puzzle) -> Outcome {
   (grid, unknown) = (Grid(floor.outline()), made.answer().quantity)
   max_tries: Int? = if made.grade is :fiendish { fiendish_tries } else { none }
-  grid.search(made.clues, unknown, made.grade.fewest_steps - 1, max_tries) is not :found
+  grid.search(made.clues, unknown, made.grade.fewest_steps - 1, max_tries)
 }
+
+// If the search gives up, the puzzle stands, since a number only loses its riddle for a fault that
+// was found.
+pub fn keeps_grade(floor: Plan, made: Puzzle) -> Bool { seek_shortcut(floor, made) is not :found }

@@ -1,6 +1,7 @@
 import cli
 import io
 import ./booklet { Booklet, Counts }
+import ./fairness
 import ./pages
 import ./puzzle { Grade }
 import ./riddle { Riddle }
@@ -85,7 +86,26 @@ fn clarified(take error: cli.Error) -> cli.Error {
   error
 }
 
+// Whether every shortcut below the riddle's grade was ruled out, or else the editor has been told.
+spec fn is_confirmed_or_reported(made: Riddle) -> Bool {
+  fairness.seek_shortcut(made.drawn, made.puzzle) is :ruled_out
+    or io.print_error("missing-room: {wording.unconfirmed_grade(made)}") called
+}
+
 fn main() -> u8 {
+  // A run that succeeds is never silent about a doubtful grade in what it saved.
+  claim if result == 0 {
+    after save(made, _) returned _ { is_confirmed_or_reported(made) }
+  }
+
+  claim if result == 0 {
+    after save_booklet(chosen, _) returned _ {
+      every made in chosen.riddles { is_confirmed_or_reported(made) }
+    }
+  }
+
+  claim never uses files except [save, save_booklet]
+
   options = cli.read<Options>("missing-room") catch e { return cli.report(clarified(e)) }
   text = make_and_save(options) catch e { return io.report(1, "missing-room: {e}") }
   Console.print(text)

@@ -170,6 +170,11 @@ pub fn caption(made: Riddle) -> Text {
   "No. {made.seed} · {made.puzzle.grade.title} · {made.puzzle.steps.size} steps"
 }
 
+pub fn unconfirmed_grade(made: Riddle) -> Text {
+  name = "{made.puzzle.grade.title} No. {made.seed}"
+  "the grade of {name} is unconfirmed, as the search for a shortcut stopped early"
+}
+
 // What a booklet calls the riddle at this place in it.
 pub fn puzzle_name(index: Size) -> Text { "Puzzle {index + 1}" }
 
