@@ -10,7 +10,7 @@ None.
 4. Walls line up, and rooms touch, in the drawing exactly when they do in the real plan.
 5. Measuring the drawing doesn't give the answer, in any of the ways that README.md lists.
 6. The grade is the one I asked for, and goes by the shortest chain that the solver found.
-7. Extending walls doesn't bring a riddle below its grade, within the limit that README.md gives.
+7. If a run succeeds and doesn't call a grade unconfirmed, extending walls can't bring that riddle below its grade.
 8. A booklet has as many riddles of each grade as I asked for, and no two are twins.
 9. Each puzzle appears once in a booklet, with its own hint and key on the pages that it names. No page before the keys shows an area or length that isn't a clue.
 10. Everything in a booklet fits its page and can be read, and all that holds of a single riddle holds of it there.
@@ -29,7 +29,8 @@ None.
 - A ratio compares two rectangles only if they don't overlap, or one is part of the other. In a ratio among four areas, the second pair doesn't overlap the first.
 - The key uses only rectangles made of whole rooms, and the heading counts its steps. Within these limits it's as short as it can be. A reader who extends walls may find a shorter way within the grade, and one who uses fractions isn't covered at all.
 - A reader who extends walls may use any rectangle whose four sides lie on the lines of walls, even if it cuts through rooms. The kinds of step, whole numbers and limits on ratios are the key's. Each value found is one step, and drawing a line is free.
-- A number whose riddle that reader would solve below its grade, or without one of its clues, gives another riddle of that grade, the same one every time.
+- A number whose riddle that reader would solve below its grade, or without one of its clues, gives another riddle of that grade, the same one every time. That goes by the program's own search, so a number whose grade is unconfirmed keeps its riddle, even if a shortcut is known.
+- A warning of an unconfirmed grade comes after the printed text. A run whose text can't be printed has failed, and gives none.
 - The area of several rooms together appears in its step of the key, and not on the key's large plan.
 - Rooms are named by how large they're drawn without `--square`, so a name gives nothing away.
 - A booklet's counts are plain digits, with no sign or space. Its folder's name leaves out any leading zeros.

@@ -53,7 +53,13 @@ The key uses only whole rooms, but a reader may extend a wall across a room, and
 
 The check for a spare clue is a full search at every grade, and so is the check of the grade at easy, medium and hard.
 
-**At fiendish, the check of the grade can miss a shortcut.** To keep a run under 10 seconds, it stops after a million partial chains, tries 100 greedy ones, and then lets the riddle stand. It stopped that way on 117 of the first 3,000 riddles. A separate full search found no shortcut below the grade in any of the 3,000, though the first 2,000 had been used to tune the check.
+**At fiendish, the check of the grade can miss a shortcut.** To keep a run under 10 seconds, it stops after a million partial chains, tries 100 greedy ones, and then lets the riddle stand. It stopped that way on 117 of the first 3,000 riddles. A separate full search found no shortcut below the grade in any of the 3,000, though the first 2,000 had been used to tune the check. One miss is known: **fiendish 464352 can be solved in 14 steps, so it's really hard.** REVIEWS.md has the chain. It keeps its riddle, since numbers may be in print.
+
+Whenever the check stopped early on a riddle that's given out, the run says so on standard error once all is saved, and still exits with 0:
+
+    missing-room: the grade of Fiendish No. 464352 is unconfirmed, as the search for a shortcut stopped early
+
+That means that no shortcut was found, but not every one was ruled out. The riddle's answer and key are still right. If the grade has to be certain, use another number. `--square` gives the same line, and a booklet gives one for each such puzzle, in the puzzles' order. A run that fails gives none. Of fiendish 0 to 199, those that get it are 50, 60, 70, 118, 120, 125 and 160.
 
 ## What's proved, checked and tested
 
@@ -76,7 +82,9 @@ The check for a spare clue is a full search at every grade, and so is the check 
 - In the distorted plan, the same walls line up and the same rooms touch as in that house.
 - It has the grade and the number that were asked for, and that grade goes by the number of steps in its key. That the key is as short as it can be is only tested.
 
-All the proofs, here and below, stop before a riddle becomes words and pictures. Reading the options and acting on them, wording the key, and drawing and saving the SVG are only tested. Nor is it proved that a run finishes, or never crashes.
+**Proved** of every run that exits with 0 (src/main.stet): for each riddle that it saves, alone, square or in a booklet, either the search for a shortcut ran to its end and found none, or the run gives the warning for that riddle. That the search overlooks nothing is only tested.
+
+All the other proofs, here and below, stop before a riddle becomes words and pictures. Reading the options and acting on them, wording the key and the warning, and drawing and saving the SVG are only tested. Nor is it proved that a run finishes, or never crashes.
 
 **Only tested:**
 
@@ -86,6 +94,7 @@ All the proofs, here and below, stop before a riddle becomes words and pictures.
 - No line, fill or other label runs over a label, going by Helvetica's letter widths.
 - No chain of whole rooms is shorter than the key, within the limits in NOTES.md. A separate search that tries every chain agrees at each grade (src/model.tests).
 - The checks with walls extended miss nothing, within the limit above. That model agrees on spare clues at each grade, and on the grade up to hard. It's too slow to rule out 14 steps at fiendish.
+- A confirmed riddle and a failed run get no warning, and a booklet's warnings are in order (test/unconfirmed.sh).
 - A number keeps its text and pictures from one version to the next (src/kept.tests, test/kept.sh).
 - The grades' boundaries are those in the table.
 - A run finishes within 10 seconds. A fiendish riddle usually takes just over one, and the slowest of the first 3,000 (number 577) took under six.

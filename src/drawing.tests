@@ -32,7 +32,14 @@ test "the smallest room has space for a long name, its area and two arrows" {
     rect(136, 200, 408, 300),
   ])
   donor = riddle.make(:easy, 2)
-  made = Riddle(1, drawn, donor.puzzle, drawn, ["Den", "Hall", "Study", "Bedroom", "Porch"])
+  made = Riddle(
+    1,
+    drawn,
+    donor.puzzle,
+    drawn,
+    ["Den", "Hall", "Study", "Bedroom", "Porch"],
+    is_grade_confirmed: true,
+  )
 
   // The house's area isn't drawn, so these first steps only give the badges two digits.
   found = List.filled(19, area(0, 0, 3, 3, 999))

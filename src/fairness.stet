@@ -19,7 +19,3 @@ pub fn seek_shortcut(floor: Plan, made: Puzzle) -> Outcome {
   max_tries: Int? = if made.grade is :fiendish { fiendish_tries } else { none }
   grid.search(made.clues, unknown, made.grade.fewest_steps - 1, max_tries)
 }
-
-// If the search gives up, the puzzle stands, since a number only loses its riddle for a fault that
-// was found.
-pub fn keeps_grade(floor: Plan, made: Puzzle) -> Bool { seek_shortcut(floor, made) is not :found }

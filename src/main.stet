@@ -52,20 +52,32 @@ fn save_booklet(chosen: Booklet, folder: Path) {
   }
 }
 
-// Makes and saves what was asked for, and returns the text to print.
-fn make_and_save(options: Options) -> Text {
+// The riddles that a run has saved, in their order, and the text to print.
+data Saved { riddles: List<Riddle>, text: Text }
+
+fn make_and_save(options: Options) -> Saved {
   seed = options.seed else u64(Random.below(fresh_seeds))
   folder: Path = if options.out is some(named) { named.path() } else { "." }
   if options.booklet is some(counts) {
     chosen = booklet.choose(counts, seed)
     save_booklet(chosen, "{folder}/booklet-{seed}-{"{counts}".replace(",", "-")}")
-    return chosen.listing()
+    return Saved { riddles: chosen.riddles, text: chosen.listing() }
   }
 
   usual = riddle.make(options.grade else :medium, seed)
   made = if options.square { usual.squared() else fail NoSquarePlan {} } else { usual }
   save(made, folder)
-  wording.transcript(made)
+  Saved { riddles: [made], text: wording.transcript(made) }
+}
+
+fn warn_of_unconfirmed(riddles: [Riddle]) {
+  claim every made in riddles { is_confirmed_or_reported(made) }
+
+  for made in riddles {
+    if not made.is_grade_confirmed {
+      io.print_error("missing-room: {wording.unconfirmed_grade(made)}")
+    }
+  }
 }
 
 // Counts with spaces between them look like stray operands, and a misspelt grade is noticed before
@@ -107,7 +119,14 @@ fn main() -> u8 {
   claim never uses files except [save, save_booklet]
 
   options = cli.read<Options>("missing-room") catch e { return cli.report(clarified(e)) }
-  text = make_and_save(options) catch e { return io.report(1, "missing-room: {e}") }
-  Console.print(text)
+  saved = make_and_save(options) catch e { return io.report(1, "missing-room: {e}") }
+  Console.print(saved.text)
+
+  // A run that fails gives no warning, so the text goes out first. Text that's busy isn't lost.
+  if Stdout.flush() is :failed(reason) and reason is not :busy {
+    return io.report(101, "The program couldn't write its standard output.")
+  }
+
+  warn_of_unconfirmed(saved.riddles)
   0
 }

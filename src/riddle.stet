@@ -9,6 +9,7 @@ import ./plan { Plan, Rect }
 import ./puzzle { Grade, Puzzle }
 import ./ruler
 import ./setter
+import ./shortcut { Outcome }
 import ./soundness { Walls, is_true, walls_of }
 import ./square
 
@@ -27,6 +28,7 @@ pub type Riddle {
   pub readonly puzzle: Puzzle,
   pub readonly drawn: Plan,
   pub readonly names: List<Text>,
+  pub readonly is_grade_confirmed: Bool,  // Whether every shortcut below the grade was ruled out.
   pub readonly is_squared: Bool = false,  // Whether every picture is to show the house square.
   real: ProofOnly<Plan>,
 }
@@ -34,8 +36,14 @@ pub type Riddle {
   claim distortion.is_faithful(@real, @drawn)
   claim ruler.misleads(@drawn, @puzzle.clues, @puzzle.answer())
   claim fairness.needs_every_clue(@drawn, @puzzle)
-  claim fairness.keeps_grade(@drawn, @puzzle)
+  claim fairness.seek_shortcut(@drawn, @puzzle) == search_outcome(@is_grade_confirmed)
   claim if @is_squared { square.has_side(@drawn, square.longer_side(@drawn)) }
+
+// If the search gives up, the riddle stands, since a number only loses its riddle for a fault that
+// was found.
+spec fn search_outcome(is_grade_confirmed: Bool) -> Outcome {
+  if is_grade_confirmed { :ruled_out } else { :gave_up }
+}
 
 pub fn Riddle.new(
   seed: u64,
@@ -43,12 +51,14 @@ pub fn Riddle.new(
   take puzzle: Puzzle,
   take drawn: Plan,
   take names: List<Text>,
+  is_grade_confirmed: Bool,
 ) -> Riddle {
   proved require setter.is_set_on(real, puzzle), distortion.is_faithful(real, drawn)
   proved require ruler.misleads(drawn, puzzle.clues, puzzle.answer())
-  proved require fairness.needs_every_clue(drawn, puzzle), fairness.keeps_grade(drawn, puzzle)
+  proved require fairness.needs_every_clue(drawn, puzzle)
+  proved require fairness.seek_shortcut(drawn, puzzle) == search_outcome(is_grade_confirmed)
 
-  Riddle { seed, puzzle, drawn, names, real: proof_only(real) }
+  Riddle { seed, puzzle, drawn, names, is_grade_confirmed, real: proof_only(real) }
 }
 
 // The house that was drawn fits the clues and the key, and so there is an answer. Every other house
@@ -97,9 +107,10 @@ pub fn make(grade: Grade, seed: u64, draft_count: Size = drafts_to_compare) -> R
 
       // This has to come last. A draft that can't be drawn starts a new batch, so passing over an
       // unfair one any sooner would change numbers whose riddles have no fault.
-      if fairness.needs_every_clue(drawn, best) and fairness.keeps_grade(drawn, best) {
-        return Riddle(seed, real, best, drawn, name_rooms(drawn, edit rng))
-      }
+      if not fairness.needs_every_clue(drawn, best) { continue }
+      outcome = fairness.seek_shortcut(drawn, best)
+      if outcome is :found { continue }
+      return Riddle(seed, real, best, drawn, name_rooms(drawn, edit rng), outcome is :ruled_out)
     }
   }
 }

@@ -45,8 +45,9 @@ pub fn small_riddle() -> Riddle {
   // Tests aren't proved, so this one looks for itself at what a Riddle requires.
   expect clues.all(clue => facts.measure(real, clue.quantity) == clue)
   expect real.rooms == drawn.rooms and ruler.is_fooled(drawn, clues, puzzle.answer())
-  expect fairness.needs_every_clue(drawn, puzzle) and fairness.keeps_grade(drawn, puzzle)
-  Riddle(1, real, puzzle, drawn, ["Den", "Hall", "Study", "Porch"])
+  expect fairness.needs_every_clue(drawn, puzzle)
+    and fairness.seek_shortcut(drawn, puzzle) is :ruled_out
+  Riddle(1, real, puzzle, drawn, ["Den", "Hall", "Study", "Porch"], is_grade_confirmed: true)
 }
 
 // A puzzle as the setter leaves it.

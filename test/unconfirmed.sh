@@ -208,4 +208,5 @@ expect_no_warning_on_failure 1 --grade fiendish --seed 50 --out blocked
 expect_no_warning_on_failure 1 --booklet 0,0,0,1 --seed 50 --out blocked
 if [ -c /dev/full ]; then
   expect_no_warning_on_failure 101 --grade fiendish --seed 50 > /dev/full
+  grep -qx "The program couldn't write its standard output." warned
 fi
