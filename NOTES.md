@@ -1,7 +1,7 @@
 # Notes
 
 ## Open questions
-None.
+- May the program's limits cover every path on its command line, so that rule 13 has no exception? A link that lies inside the very folder it leads to, as with `ln -s .. up` and `--out up`, is still refused, since Stet trusts no link in a folder that the program may edit. `may edit args` would allow it, but would break rule 14, as it also covers a link named `hard` or `7`. For now rule 14 wins, and `--out ..` saves there.
 
 ## Rules that must always hold
 1. The measurements on the plan allow only one answer, and it's the one in the key.
@@ -16,9 +16,12 @@ None.
 10. Everything in a booklet fits its page and can be read, and all that holds of a single riddle holds of it there.
 11. In every picture saved with `--square`, the house is drawn exactly as wide as it is deep.
 12. A number has the same rooms, names, clues, steps and answer with `--square` as without it.
+13. I can save in any folder that I name and may write to, even through a link.
+14. The program has no access beyond the folder that `--out` names and the current one.
 
 ## Other rules
 - A number keeps its riddle in later versions, with the same text and pictures, unless that riddle is found to be faulty. A run replaces the files that were saved under its grade and number.
+- A link that `--out` doesn't name can't lead a save out of its folder. Without `--out`, a booklet's own folder can't be a link at all, though `--out .` lets it lead to a folder inside the current one. `--out` can't follow a link that's named like a saved picture, such as `x-plan.svg`.
 - Two numbers may give the same puzzle. A booklet passes over twins of its own riddles, but knows nothing of other booklets.
 - The unknown is always a room's area.
 - A length that's never given or derived may be a fraction: a wall may stand at a half or a third of a metre.

@@ -11,7 +11,7 @@ The last command saves two pictures, and prints the clues and the key as text:
 - `book/hard-7-plan.svg` is the puzzle.
 - `book/hard-7-key.svg` is the same plan with its values filled in and numbered, above a diagram and a sentence for each step.
 
-Without `--out`, they go in the current folder. The seed is printed on both as the riddle's number. The exit code is 1 if a file can't be saved or a square house can't be drawn, 2 for a wrong option, and 101 if the text can't be printed.
+Without `--out`, they go in the current folder. The folder that `--out` names may be a link, such as one to a shared drive, or lie below one. A link to a folder that holds that same link is refused, so name that folder directly. The seed is printed on both as the riddle's number. The exit code is 1 if a file can't be saved or a square house can't be drawn, 2 for a wrong option, and 101 if the text can't be printed.
 
 | Grade | Steps in the key | Rooms |
 |-|-|-|
@@ -95,6 +95,7 @@ All the other proofs, here and below, stop before a riddle becomes words and pic
 - No chain of whole rooms is shorter than the key, within the limits in NOTES.md. A separate search that tries every chain agrees at each grade (src/model.tests).
 - The checks with walls extended miss nothing, within the limit above. That model agrees on spare clues at each grade, and on the grade up to hard. It's too slow to rule out 14 steps at fiendish.
 - A confirmed riddle and a failed run get no warning, and a booklet's warnings are in order (test/unconfirmed.sh).
+- Every kind of run saves the same files through a link as without one, and a link that wasn't named leads no save out of its folder (test/links.sh).
 - A number keeps its text and pictures from one version to the next (src/kept.tests, test/kept.sh).
 - The grades' boundaries are those in the table.
 - A run finishes within 10 seconds. A fiendish riddle usually takes just over one, and the slowest of the first 3,000 (number 577) took under six.
