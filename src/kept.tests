@@ -165,3 +165,53 @@ test "hard riddle 5 keeps its text" {
     The area of the Larder is 23 m².
     """
 }
+
+test "easy riddle 59171 keeps its text" {
+  expect wording.transcript(riddle.make(:easy, 59171)) == """
+    No. 59171 · Easy · 4 steps
+    What is the area of the Laundry?
+
+    Given: the depth of the Laundry is 4 m.
+    Given: the depth of the Library is 6 m.
+    Given: the area of the Office is 21 m².
+    Given: the area of the Parlour is 34 m².
+    Given: the area of the Library is 51 m².
+
+     1. The distance between the Laundry's bottom wall and the Library's bottom wall: 6 − 4 = 2 m
+        Take the depth of the Laundry from the depth of the Library.
+     2. The depth of the Parlour: 6 ÷ 3 × 2 = 4 m
+        The Library and the Parlour are equally wide, so their depths are in the ratio of their areas, 51 : 34 = 3 : 2.
+     3. The depth of the Office: 2 + 4 = 6 m
+        Add the distance between the Laundry's bottom wall and the Library's bottom wall to the depth of the Parlour.
+     4. The area of the Laundry: 21 ÷ 3 × 2 = 14 m²
+        The Office and the Laundry are equally wide, so their areas are in the ratio of their depths, 6 : 4 = 3 : 2.
+
+    The area of the Laundry is 14 m².
+    """
+}
+
+test "easy riddle 79 keeps its text" {
+  expect wording.transcript(riddle.make(:easy, 79)) == """
+    No. 79 · Easy · 5 steps
+    What is the area of the Hall?
+
+    Given: the depth of the house is 10 m.
+    Given: the width of the Study is 6 m.
+    Given: the area of the Study is 20 m².
+    Given: the area of the Pantry is 10 m².
+    Given: the area of the Nursery is 10 m².
+
+     1. The area of Pantry + Study: 10 + 20 = 30 m²
+        The Pantry and the Study make one rectangle.
+     2. The area of Pantry + Study + Nursery: 30 + 10 = 40 m²
+        Pantry + Study and the Nursery make one rectangle.
+     3. The width of Pantry + Study + Nursery: 6 × 2 = 12 m
+        The Study and Pantry + Study + Nursery are equally deep, so their widths are in the ratio of their areas, 20 : 40 = 1 : 2.
+     4. The area of the house: 12 × 10 = 120 m²
+        It is 12 m wide (like Pantry + Study + Nursery) and 10 m deep.
+     5. The area of the Hall: 120 − 40 = 80 m²
+        Take Pantry + Study + Nursery away from the house.
+
+    The area of the Hall is 80 m².
+    """
+}

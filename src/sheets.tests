@@ -227,3 +227,8 @@ test "a house that's square already keeps its large plans, and only its diagrams
   expect houses(key_sheet(usual))[1..].map(sides) == List.filled(4, (132, 96))
   expect houses(key_sheet(made))[1..].map(sides) == List.filled(4, (132, 132))
 }
+
+test "the keys of easy 59171 and 79 move a ratio and a length whole to the next line" {
+  (seed, line) = each((59171, "51 : 34 = 3 : 2."), (79, "10 m deep."))
+  expect labels(key_sheet(riddle.make(:easy, u64(seed)))).has(line)
+}
