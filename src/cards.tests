@@ -35,11 +35,19 @@ fn marked(card: [Shape], colours: [Colour]) -> Set<Quantity> {
   found
 }
 
+// In a step's words, a number goes on to a sign, a unit or a full stop, and a sign goes on to a
+// number. So a line can end on neither. A plus between two rooms is part of a name.
+pub fn ends_well(line: Str) -> Bool {
+  last = line.trim_suffix(" +").words().last() else panic("a line has words")
+  last.bytes.any(letter => letter.is_letter() or letter == '.')
+}
+
 pub fn expect_step(card: [Shape], made: Riddle, at: Size) {
   step = made.puzzle.steps[at]
   words = wording.explain(made, step)
-  expect card.filter(shape => shape.tag == "text").map(shape => shape.words).join(" ")
-    == "{at + 1} {words.goal} {words.reason} {words.sum}"
+  lines = card.filter(shape => shape.tag == "text").map(shape => shape.words)
+  expect lines.join(" ") == "{at + 1} {words.goal} {words.reason} {words.sum}"
+  expect lines[1..].filter(line => not ends_well(line)) == []
   expect Plan(card.filter(shape => shape.is_box(1)).map(shape => shape.bounds())).rooms
     == made.drawn.rooms
   expect marked(card, [:found, :found_tint]) == Set.of([step.found.quantity])

@@ -140,6 +140,14 @@ test "the key's cards are numbered in reading order, each with its own step's wo
   expect_cards_in_order(made)
 }
 
+test "any key's cards are whole, with no line ending in a ratio or a sum" (
+  grade: Grade,
+  seed: u64,
+) {
+  set_time_limit(120s)
+  expect_cards_in_order(riddle.make(grade, seed, draft_count: 1))
+}
+
 test "the puzzle sheet has no words but its heading, its plan and its footer" {
   made = riddle.make(each(Grade.all), 3, draft_count: 1)
   page = viewer.shapes(plan_sheet(made))
