@@ -18,9 +18,10 @@
 12. A number has the same rooms, names, clues, steps and answer with `--square` as without it.
 13. I can save in any folder that I name and may write to, even through a link.
 14. The program has no access beyond the folder that `--out` names and the current one.
+15. No line of a key ends inside a ratio or a sum, or between a number and its unit.
 
 ## Other rules
-- A number keeps its riddle in later versions, with the same text and pictures, unless that riddle is found to be faulty. A run replaces the files that were saved under its grade and number.
+- A number keeps its riddle in later versions, with the same text and pictures, unless that riddle or its picture is found to be faulty. A run replaces the files that were saved under its grade and number.
 - A link that `--out` doesn't name can't lead a save out of its folder. Without `--out`, a booklet's own folder can't be a link at all, though `--out .` lets it lead to a folder inside the current one. `--out` can't follow a link that's named like a saved picture, such as `x-plan.svg`.
 - Two numbers may give the same puzzle. A booklet passes over twins of its own riddles, but knows nothing of other booklets.
 - The unknown is always a room's area.
@@ -35,6 +36,7 @@
 - A number whose riddle that reader would solve below its grade, or without one of its clues, gives another riddle of that grade, the same one every time. That goes by the program's own search, so a number whose grade is unconfirmed keeps its riddle, even if a shortcut is known.
 - A warning of an unconfirmed grade comes after the printed text. A run whose text can't be printed has failed, and gives none.
 - The area of several rooms together appears in its step of the key, and not on the key's large plan.
+- A ratio with its full stop, a sum, or a number with its unit moves whole to the next line if it won't fit, and keeps ordinary spaces. A name such as "Hall + Den" isn't a sum, so a line may end inside it.
 - Rooms are named by how large they're drawn without `--square`, so a name gives nothing away.
 - A booklet's counts are plain digits, with no sign or space. Its folder's name leaves out any leading zeros.
 - A booklet replaces pages of the same names in its folder, and removes nothing. If a page can't be saved, the pages before it stay.

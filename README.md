@@ -92,6 +92,7 @@ All the other proofs, here and below, stop before a riddle becomes words and pic
 - The words name the right rooms. A reader who knows only where each room is rebuilds every clue and step from the printed text, and looks each fact up by the name that it was given (src/reader.tests).
 - The pictures show the riddle's own rooms. Each value is in its room or on its arrow with its step's number, and each diagram marks its step's facts. That's read back from the SVG (src/viewer.tests).
 - No line, fill or other label runs over a label, going by Helvetica's letter widths.
+- No line of a key ends inside a ratio or a sum, or between a number and its unit, on a sheet or in a booklet (src/cards.tests, src/lines.tests).
 - No chain of whole rooms is shorter than the key, within the limits in NOTES.md. A separate search that tries every chain agrees at each grade (src/model.tests).
 - The checks with walls extended miss nothing, within the limit above. That model agrees on spare clues at each grade, and on the grade up to hard. It's too slow to rule out 14 steps at fiendish.
 - A confirmed riddle and a failed run get no warning, and a booklet's warnings are in order (test/unconfirmed.sh).

@@ -37,7 +37,7 @@ fn marked(card: [Shape], colours: [Colour]) -> Set<Quantity> {
 
 // In a step's words, a number goes on to a sign, a unit or a full stop, and a sign goes on to a
 // number. So a line can end on neither. A plus between two rooms is part of a name.
-pub fn ends_well(line: Str) -> Bool {
+fn ends_well(line: Str) -> Bool {
   last = line.trim_suffix(" +").words().last() else panic("a line has words")
   last.bytes.any(letter => letter.is_letter() or letter == '.')
 }

@@ -1,8 +1,8 @@
 // Lays out the pages.
 import markup
-import unicode/wrapping
 import ./diagrams
 import ./drawing { Figure }
+import ./lines
 import ./riddle { Riddle }
 import ./svg { Font, Point }
 import ./wording
@@ -69,7 +69,7 @@ fn card(made: Riddle, index: Size, width: Int) -> Figure {
   diagram_size = diagrams.size(made)
 
   // Three letters take up to 19 pixels.
-  letters_per_line = F64((width - gutter - 22 - diagram_size.x) * 3 / 19)
+  letters_per_line = (width - gutter - 22 - diagram_size.x) * 3 / 19
   step = made.puzzle.steps[index]
   words = wording.explain(made, step)
   var picture =
@@ -83,7 +83,7 @@ fn card(made: Riddle, index: Size, width: Int) -> Figure {
     (words.reason, Font { size: 12, anchor: :start }),
     (words.sum, Font { size: 15, colour: :found, is_bold: true, anchor: :start }),
   ] {
-    for line in wrapping.at_spaces(paragraph, letters_per_line, word => F64(word.char_count())) {
+    for line in lines.wrap(paragraph, letters_per_line) {
       picture.add(svg.text(Point { x: 22 + diagram_size.x, y }, line, font))
       y += 15
     }
