@@ -95,7 +95,7 @@ All the other proofs, here and below, stop before a riddle becomes words and pic
 - No line of a key ends inside a ratio or a sum, or between a number and its unit, on a sheet or in a booklet (src/cards.tests, src/lines.tests).
 - No chain of whole rooms is shorter than the key, within the limits in NOTES.md. A separate search that tries every chain agrees at each grade (src/model.tests).
 - The checks with walls extended miss nothing, within the limit above. That model agrees on spare clues at each grade, and on the grade up to hard. It's too slow to rule out 14 steps at fiendish.
-- A confirmed riddle and a failed run get no warning, and a booklet's warnings are in order (test/unconfirmed.sh).
+- A confirmed riddle and a failed run get no warning, and a booklet's warnings are in order (test/unconfirmed.sh, slow/unconfirmed.sh).
 - Every kind of run saves the same files through a link as without one, and a link that wasn't named leads no save out of its folder (test/links.sh).
 - A number keeps its text and pictures from one version to the next (src/kept.tests, test/kept.sh).
 - The grades' boundaries are those in the table.
