@@ -53,7 +53,7 @@ The key uses only whole rooms, but a reader may extend a wall across a room, and
 
 The check for a spare clue is a full search at every grade, and so is the check of the grade at easy, medium and hard.
 
-**At fiendish, the check of the grade can miss a shortcut.** To keep a run under 10 seconds, it stops after a million partial chains, tries 100 greedy ones, and then lets the riddle stand. It stopped that way on 117 of the first 3,000 riddles. A separate full search found no shortcut below the grade in any of the 3,000, though the first 2,000 had been used to tune the check. One miss is known: **fiendish 464352 can be solved in 14 steps, so it's really hard.** REVIEWS.md has the chain. It keeps its riddle, since numbers may be in print.
+**At fiendish, the check of the grade can miss a shortcut.** To keep a run under 10 seconds, it stops after a million partial chains, tries 100 greedy ones, and then lets the riddle stand. It stopped that way on 117 of the first 3,000 riddles. A separate full search found no shortcut below the grade in any of the 3,000, though the first 2,000 had been used to tune the check. One miss is known: **fiendish 464352 can be solved in 14 steps, so it's really hard.** It keeps its riddle, since numbers may be in print.
 
 Whenever the check stopped early on a riddle that's given out, the run says so on standard error once all is saved, and still exits with 0:
 
