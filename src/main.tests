@@ -37,7 +37,32 @@ test "a wrong option is refused" with scenarios {
     each("--grade trivial", "--seed -1", "--seed 18446744073709551616", "--seed x", "extra")
   with_tool(() => {
     outcome = run_command(arguments)
-    expect outcome.exit_code == 2 and outcome.stdout == ""
+    expect outcome.exit_code == 2 and outcome.stdout == "" and saved_files() == []
+  })
+}
+
+test "a refusal names the option at fault, and a clash with --square comes first" with scenarios {
+  square = "--square can't be used with --booklet"
+  garbled = "--booklet takes four counts with no spaces, and no --grade"
+  (arguments, message) = each(
+    ("--booklet 1,0,0,0 --square -g easy", square),
+    ("--booklet 0,0,0,0 --square", square),
+    ("--colour --booklet --square", square),
+    ("--booklet 1,0,0,0 -g easy", "--grade can't be used with --booklet"),
+    ("--booklet 1,0,0,0 --grade trivial", garbled),
+    ("--booklet 4 3 2 1", garbled),
+    ("--square --grade trivial", "--grade has to be one of easy, medium, hard, fiendish"),
+  )
+  with_tool(() => {
+    expect run_command("{arguments} --seed 1")
+      == CommandResult { exit_code: 2, stderr: "missing-room: {message} (see --help)\n" }
+    expect saved_files() == []
+  })
+}
+
+test "a number that's too large is refused by name" with scenarios {
+  with_tool(() => {
+    expect run_command("--seed 18446744073709551616").stderr.contains("--seed")
   })
 }
 
@@ -54,8 +79,8 @@ test "it saves in the current folder, or makes the one that's named" with scenar
 test "it says so if it can't save" with scenarios {
   with_tool(() => {
     write_file("book", "not a folder")
-    outcome = run_command("-g easy -o book")
-    expect outcome.exit_code == 1 and outcome.stdout == ""
+    outcome = run_command("-g easy -o book {each("", "-s 7")}")
+    expect outcome.exit_code == 1 and outcome.stdout == "" and saved_files() == ["book"]
     expect outcome.stderr.starts_with("missing-room: \"book")
   })
 }
@@ -71,6 +96,25 @@ test "a booklet's pages are saved in a folder of its own, and its list is printe
     names = List.filled_by(expected.size, at => "{folder}/page-00{at + 1}.svg")
     expect saved_files() == names
     for at, name in names { expect read_file(name) == expected[at] }
+  })
+}
+
+test "a booklet's folder leaves out the leading zeros of its counts" with scenarios {
+  with_tool(() => {
+    expect run_command("--booklet=03,1,00,0 -s 1") == CommandResult {
+      stdout: """
+        Puzzle 1: No. 2 · Easy · 4 steps · Office 27 m²
+        Puzzle 2: No. 4 · Easy · 4 steps · Kitchen 68 m²
+        Puzzle 3: No. 1 · Easy · 5 steps · Porch 15 m²
+        Puzzle 4: No. 1 · Medium · 8 steps · Office 12 m²
+        Passed over: Easy No. 3, a twin of No. 1
+        Next free number: 5
+
+        """,
+    }
+
+    names = saved_files()
+    expect not names.is_empty() and names.all(name => name.starts_with("booklet-1-3-1-0-0/page-"))
   })
 }
 
@@ -130,6 +174,7 @@ test "nothing is printed or saved if the square pictures can't be made" with sce
     outcome = run_command("-g easy -s 2611 --square")
     expect outcome.exit_code == 1 and outcome.stdout == "" and saved_files() == []
     expect outcome.stderr.starts_with("missing-room: every square plan")
+    expect outcome.stderr.contains("measured")
   })
 }
 
