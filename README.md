@@ -97,7 +97,7 @@ All the other proofs, here and below, stop before a riddle becomes words and pic
 - The checks with walls extended miss nothing, within the limit above. That model agrees on spare clues at each grade, and on the grade up to hard. It's too slow to rule out 14 steps at fiendish.
 - A confirmed riddle and a failed run get no warning, and a booklet's warnings are in order (test/unconfirmed.sh, slow/unconfirmed.sh).
 - Every kind of run saves the same files through a link as without one, and a link that wasn't named leads no save out of its folder (test/links.sh).
-- A number keeps its text and pictures from one version to the next (src/kept.tests, test/kept.sh).
+- A number keeps its text and pictures from one version to the next (test/kept.sh).
 - The grades' boundaries are those in the table.
 - A run finishes within 10 seconds. A fiendish riddle usually takes just over one, and the slowest of the first 3,000 (number 577) took under six.
 

@@ -1,45 +1,48 @@
 #!/bin/sh
-# A number keeps its text and both pictures in later versions. Change a checksum here only if that
+# A number keeps its text and its pictures in later versions, and this is where riddles are pinned.
+# Each has a file in kept/, with its text and then its pictures' checksums. Change one only if that
 # riddle or its picture is found to be faulty.
 set -eu
-ulimit -t 10  # No run may take more than 10 seconds.
+ulimit -t 10  # None of these runs may take more than 10 seconds.
+kept=$(dirname "$0")/kept
+export LC_ALL=C  # The pictures are listed in the same order everywhere.
 
+# Takes a grade, a number, and --square if the square pictures are pinned too.
 expect_kept() {
   "$PROGRAM" --grade "$1" --seed "$2" > printed
-  sum=$(cat printed "$1-$2-plan.svg" "$1-$2-key.svg" | cksum)
-  [ "${sum%% *}" = "$3" ] || { echo "$1 $2 has changed" >&2; exit 1; }
+  if [ $# -gt 2 ]; then
+    "$PROGRAM" --grade "$1" --seed "$2" "$3" > square
+    diff printed square
+  fi
+
+  { cat printed; echo; cksum "$1-$2"-*.svg; } | diff -u "$kept/$1-$2.txt" -
 }
 
-expect_kept easy 0 940756224
-expect_kept easy 1 2672722487
-expect_kept medium 0 410051104
-expect_kept medium 5 4033547543
-expect_kept hard 5 1830693752
-expect_kept fiendish 2 944609470
-expect_kept fiendish 5 1731838026
+expect_kept easy 0
+expect_kept medium 0
+expect_kept medium 5
+expect_kept fiendish 5
 
-# This one's first choice has a spare clue, but was never given out, since it can't be drawn.
-expect_kept fiendish 97 2280573341
+# These keys move a length and a ratio whole to the next line.
+expect_kept easy 79
+expect_kept easy 59171
 
-# These lost their first riddles to a reader who extends walls. Only a greedy chain finds the
-# shortcut in the first fiendish 96.
-expect_kept medium 1 2462652550
-expect_kept medium 30 3153684317
-expect_kept medium 48 2293478832
-expect_kept hard 13 1619668626
-expect_kept hard 23 3515231357
-expect_kept fiendish 7 2471060811
-expect_kept fiendish 96 2818044287
+# Each of these passes over a draft that a reader who extends walls could solve too easily. In that
+# of fiendish 96, only a greedy chain finds the shortcut.
+expect_kept medium 1
+expect_kept medium 30
+expect_kept medium 48
+expect_kept hard 13
+expect_kept hard 23
+expect_kept fiendish 7
+expect_kept fiendish 96
 
-expect_square_kept() {
-  "$PROGRAM" --grade "$1" --seed "$2" --square > printed
-  sum=$(cat printed "$1-$2-square-plan.svg" "$1-$2-square-key.svg" | cksum)
-  [ "${sum%% *}" = "$3" ] || { echo "square $1 $2 has changed" >&2; exit 1; }
-}
+# This one's best draft has a spare clue, but is dropped first because it can't be drawn.
+expect_kept fiendish 97
 
 # Easy 1 is only stretched. The others' walls have moved, and the last two have a narrowed room.
-expect_square_kept easy 1 1643511836
-expect_square_kept hard 5 1506108046
-expect_square_kept fiendish 2 200176996
-expect_square_kept easy 35 211781361
-expect_square_kept medium 42 2029365288
+expect_kept easy 1 --square
+expect_kept hard 5 --square
+expect_kept fiendish 2 --square
+expect_kept easy 35 --square
+expect_kept medium 42 --square
