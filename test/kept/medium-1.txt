@@ -30,3 +30,5 @@ The area of the Office is 12 m².
 
 3591008935 27101 medium-1-key.svg
 1551588691 5257 medium-1-plan.svg
+285357307 27123 medium-1-square-key.svg
+40026936 5264 medium-1-square-plan.svg
