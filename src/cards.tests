@@ -45,8 +45,9 @@ fn ends_well(line: Str) -> Bool {
 pub fn expect_step(card: [Shape], made: Riddle, at: Size) {
   step = made.puzzle.steps[at]
   words = wording.explain(made, step)
-  lines = card.filter(shape => shape.tag == "text").map(shape => shape.words)
+  lines = viewer.words_in(card)
   expect lines.join(" ") == "{at + 1} {words.goal} {words.reason} {words.sum}"
+  expect lines.last() == words.sum
   expect lines[1..].filter(line => not ends_well(line)) == []
   expect Plan(card.filter(shape => shape.is_box(1)).map(shape => shape.bounds())).rooms
     == made.drawn.rooms

@@ -31,9 +31,7 @@ fn entries(pages: [Text], first_page: Int) -> List<Entry> {
   found
 }
 
-fn Entry.words(self) -> List<Text> {
-  @shapes.filter(shape => shape.tag == "text").map(shape => shape.words)
-}
+fn Entry.words(self) -> List<Text> { viewer.words_in(@shapes) }
 
 // Returns the page on which each key begins.
 fn expect_keys(riddles: [Riddle], pages: [Text], first_page: Int) -> List<Int> {
@@ -78,7 +76,7 @@ test "keys share pages and run on, with their plans and steps whole and under th
 fn expect_hints(riddles: [Riddle], pages: [Text], first_page: Int) -> List<Int> {
   var found = List<(Text, Int)>()
   for at, page in pages {
-    words = printer.words(page)
+    words = viewer.words(page)
     expect words[0] == "Hints" and words.size > 3
     found += words[1..words.size - 2].map(hint => (hint, first_page + at))
   }
@@ -151,7 +149,7 @@ test "hints run on to a second page, after an odd number of easy puzzles" {
 }
 
 test "a hint names what the first step finds" {
-  expect printer.words(lay_out([riddle.make(:easy, 1)])[1])
+  expect viewer.words(lay_out([riddle.make(:easy, 1)])[1])
     .has("Puzzle 1: First find the area of Hall + Nursery.")
 }
 

@@ -1,4 +1,5 @@
 import ./printer
+import ./viewer
 
 fn panel(name: Str, height: Int) -> Figure {
   size = Point { x: body.x, y: height }
@@ -16,7 +17,7 @@ test "a page that's filled to the brim keeps its margins and its number clear" {
   expect part.page_number() == 8
 
   pages = part.pages()
-  expect pages.map(page => printer.words(page).join(", "))
+  expect pages.map(page => viewer.words(page).join(", "))
     == ["first, second, The Missing Room Area, Page 7", "third, The Missing Room Area, Page 8"]
   for at, page in pages { printer.expect_ready(page, 7 + at) }
 }

@@ -1,12 +1,7 @@
 // Looks at a booklet's page as a printer would, in millimetres. It shares no code with the modules
 // that lay pages out.
 import ./plan { Axis, Rect, rect }
-import ./viewer { attribute }
-
-// The words of each label, in order.
-pub fn words(sheet: Str) -> List<Text> {
-  viewer.shapes(sheet).filter(shape => shape.tag == "text").map(shape => shape.words)
-}
+import ./viewer { attribute, words }
 
 // The box around all that's drawn. The first shape is the white paper itself.
 fn inked(sheet: Str) -> Rect {
@@ -19,8 +14,7 @@ fn inked(sheet: Str) -> Rect {
     }
   }
 
-  (xs, ys) = (points.map(point => point.0).sorted(), points.map(point => point.1).sorted())
-  rect(xs[0], ys[0], xs[xs.size - 1], ys[ys.size - 1])
+  viewer.box_around(points)
 }
 
 fn expect_readable(sheet: Str, mm_per_unit: F64) {

@@ -47,7 +47,7 @@ pub fn shapes(sheet: Str) -> List<Shape> {
   (width, height) = coordinates(attribute(sheet, "viewBox").trim_prefix("0 0 "), " ")
   var found = List<Shape>(), groups = List<Size>(), moves = List<(Int, Int)>()
   for at, element in sheet.split('<').list() {
-    (source, words) = element.cut('>')
+    (source, content) = element.cut('>')
     tag = source.cut(' ').0
     if tag == "g" {
       groups.push(at)
@@ -62,7 +62,7 @@ pub fn shapes(sheet: Str) -> List<Shape> {
       points_of(tag, source).map(((x, y)) => (x + moves.sum(by => by.0), y + moves.sum(by => by.1)))
     expect points.all(((x, y)) => 0 <= x <= width and 0 <= y <= height)
     if not points.is_empty() {
-      letters = (words else "").trim().replace("&#39;", "'")
+      letters = (content else "").trim().replace("&#39;", "'")
       found.push(Shape { tag, source, words: letters, groups, points })
     }
   }
@@ -80,11 +80,28 @@ pub fn Shape.group(self, page: [Shape]) -> List<Shape> {
   page.filter(shape => shape.groups.first_items(@groups.size) == @groups)
 }
 
-pub fn Shape.bounds(self) -> Rect {
-  xs = @points.map(point => point.0).sorted()
-  ys = @points.map(point => point.1).sorted()
-  rect(xs[0], ys[0], xs[xs.size - 1], ys[ys.size - 1])
+// The words of each label among these shapes, in order.
+pub fn words_in(page: [Shape]) -> List<Text> {
+  page.filter(shape => shape.tag == "text").map(shape => shape.words)
 }
+
+pub fn words(sheet: Str) -> List<Text> { words_in(shapes(sheet)) }
+
+// The box around some points. Unlike a Rect, it can be as thin as a line.
+data Edges { left: Int, top: Int, right: Int, bottom: Int }
+
+fn edges_of(points: [(Int, Int)]) -> Edges {
+  xs = points.map(point => point.0).sorted()
+  ys = points.map(point => point.1).sorted()
+  Edges { left: xs[0], top: ys[0], right: xs[xs.size - 1], bottom: ys[ys.size - 1] }
+}
+
+pub fn box_around(points: [(Int, Int)]) -> Rect {
+  Edges { left, top, right, bottom } = edges_of(points)
+  rect(left, top, right, bottom)
+}
+
+pub fn Shape.bounds(self) -> Rect { box_around(@points) }
 
 fn along(axis: Axis, point: (Int, Int)) -> Int {
   if axis is :across { point.0 } else { point.1 }
@@ -230,12 +247,8 @@ pub fn Shape.crosses(self, ink: Rect) -> Bool {
     return @bounds().overlaps(ink) and not @bounds().contains(ink)
   }
 
-  xs = @points.map(point => point.0).sorted()
-  ys = @points.map(point => point.1).sorted()
-  ink.x.from < xs[xs.size - 1]
-    and xs[0] < ink.x.to
-    and ink.y.from < ys[ys.size - 1]
-    and ys[0] < ink.y.to
+  Edges { left, top, right, bottom } = edges_of(@points)
+  ink.x.from < right and left < ink.x.to and ink.y.from < bottom and top < ink.y.to
 }
 
 pub fn smallest_font(sheet: Str) -> Int {
