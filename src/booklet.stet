@@ -11,8 +11,12 @@ pub data Counts { by_grade: List<Count> } where by_grade.size == 4 and by_grade.
 
 pub fn Counts.wanted(self, grade: Grade) -> Count { @by_grade[Int(grade)] }
 
+pub fn Counts.joined(self, separator: Str) -> Text {
+  @by_grade.map(count => "{count}").join(separator)
+}
+
 pub Counts is Shown {
-  fn text(self) -> Text { @by_grade.map(count => "{count}").join(",") }
+  fn text(self) -> Text { @joined(",") }
 }
 
 pub Counts is FromText {
