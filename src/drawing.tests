@@ -38,7 +38,7 @@ test "the smallest room has space for a long name, its area and two arrows" {
     donor.puzzle,
     drawn,
     ["Den", "Hall", "Study", "Bedroom", "Porch"],
-    is_grade_confirmed: true,
+    shortcut_search: :ruled_out,
   )
 
   // The house's area isn't drawn, so these first steps only give the badges two digits.

@@ -68,7 +68,7 @@ fn warn_of_unconfirmed(riddles: [Riddle]) {
   claim every made in riddles { is_confirmed_or_reported(made) }
 
   for made in riddles {
-    if not made.is_grade_confirmed {
+    if not made.is_grade_confirmed() {
       io.print_error("missing-room: {wording.unconfirmed_grade(made)}")
     }
   }

@@ -28,7 +28,7 @@ pub type Riddle {
   pub readonly puzzle: Puzzle,
   pub readonly drawn: Plan,
   pub readonly names: List<Text>,
-  pub readonly is_grade_confirmed: Bool,  // Whether every shortcut below the grade was ruled out.
+  pub readonly shortcut_search: Outcome,  // How the search for a shortcut below the grade ended.
   pub readonly is_squared: Bool = false,  // Whether every picture is to show the house square.
   real: ProofOnly<Plan>,
 }
@@ -36,14 +36,9 @@ pub type Riddle {
   claim distortion.is_faithful(@real, @drawn)
   claim ruler.misleads(@drawn, @puzzle.clues, @puzzle.answer())
   claim fairness.needs_every_clue(@drawn, @puzzle)
-  claim fairness.seek_shortcut(@drawn, @puzzle) == search_outcome(@is_grade_confirmed)
+  claim fairness.seek_shortcut(@drawn, @puzzle) == @shortcut_search
+  claim @shortcut_search is not :found
   claim if @is_squared { square.has_side(@drawn, square.longer_side(@drawn)) }
-
-// If the search gives up, the riddle stands, since a number only loses its riddle for a fault that
-// was found.
-spec fn search_outcome(is_grade_confirmed: Bool) -> Outcome {
-  if is_grade_confirmed { :ruled_out } else { :gave_up }
-}
 
 pub fn Riddle.new(
   seed: u64,
@@ -51,14 +46,15 @@ pub fn Riddle.new(
   take puzzle: Puzzle,
   take drawn: Plan,
   take names: List<Text>,
-  is_grade_confirmed: Bool,
+  shortcut_search: Outcome,
 ) -> Riddle {
   proved require setter.is_set_on(real, puzzle), distortion.is_faithful(real, drawn)
   proved require ruler.misleads(drawn, puzzle.clues, puzzle.answer())
   proved require fairness.needs_every_clue(drawn, puzzle)
-  proved require fairness.seek_shortcut(drawn, puzzle) == search_outcome(is_grade_confirmed)
+  proved require fairness.seek_shortcut(drawn, puzzle) == shortcut_search
+  proved require shortcut_search is not :found
 
-  Riddle { seed, puzzle, drawn, names, is_grade_confirmed, real: proof_only(real) }
+  Riddle { seed, puzzle, drawn, names, shortcut_search, real: proof_only(real) }
 }
 
 // The house that was drawn fits the clues and the key, and so there is an answer. Every other house
@@ -78,6 +74,8 @@ pub proof fn exactly_one_answer(made: Riddle, other: Walls) {
     puzzle.only_one_answer(made.puzzle, other, made.puzzle.answer())
   }
 }
+
+pub fn Riddle.is_grade_confirmed(self) -> Bool { @shortcut_search is :ruled_out }
 
 pub fn Riddle.name_of(self, room: Rect) -> Text {
   @names[@drawn.rooms.find(room) else panic("only rooms have names")]
@@ -108,9 +106,12 @@ pub fn make(grade: Grade, seed: u64, draft_count: Size = drafts_to_compare) -> R
       // This has to come last. A draft that can't be drawn starts a new batch, so passing over an
       // unfair one any sooner would change numbers whose riddles have no fault.
       if not fairness.needs_every_clue(drawn, best) { continue }
+
+      // If the search gives up, the riddle stands, since a number only loses its riddle for a fault
+      // that was found.
       outcome = fairness.seek_shortcut(drawn, best)
       if outcome is :found { continue }
-      return Riddle(seed, real, best, drawn, name_rooms(drawn, edit rng), outcome is :ruled_out)
+      return Riddle(seed, real, best, drawn, name_rooms(drawn, edit rng), outcome)
     }
   }
 }

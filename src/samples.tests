@@ -47,7 +47,7 @@ pub fn small_riddle() -> Riddle {
   expect real.rooms == drawn.rooms and ruler.is_fooled(drawn, clues, puzzle.answer())
   expect fairness.needs_every_clue(drawn, puzzle)
     and fairness.seek_shortcut(drawn, puzzle) is :ruled_out
-  Riddle(1, real, puzzle, drawn, ["Den", "Hall", "Study", "Porch"], is_grade_confirmed: true)
+  Riddle(1, real, puzzle, drawn, ["Den", "Hall", "Study", "Porch"], shortcut_search: :ruled_out)
 }
 
 // A puzzle as the setter leaves it.
