@@ -1,5 +1,5 @@
+import ./maker
 import ./puzzle { Grade }
-import ./riddle
 import ./samples { small_riddle, width }
 
 test "overlapping lengths take different margins or tiers" {
@@ -9,7 +9,7 @@ test "overlapping lengths take different margins or tiers" {
 }
 
 test "a clue's arrow is in its own room, or beside an outer wall that both of its walls reach" {
-  made = riddle.make(each(Grade.all), u64(each(0..15)), draft_count: 1)
+  made = maker.make(each(Grade.all), u64(each(0..15)), draft_count: 1)
   house = made.drawn.place(made.drawn.outline())
   for arrow in arrange(made.drawn, made.puzzle.clues) {
     edge = house.side(arrow.axis.other()).to
@@ -22,7 +22,7 @@ test "a clue's arrow is in its own room, or beside an outer wall that both of it
 }
 
 test "no arrow runs over another's line or label" {
-  made = riddle.make(each(Grade.all), u64(each(0..15)), draft_count: 1)
+  made = maker.make(each(Grade.all), u64(each(0..15)), draft_count: 1)
   placed = arrange(made.drawn, made.puzzle.clues + made.puzzle.steps.map(step => step.found))
   for a in placed {
     for b in placed {

@@ -1,4 +1,5 @@
 // Chooses the riddles for a booklet, and lists them.
+import ./maker
 import ./puzzle { Grade }
 import ./riddle { Riddle }
 import ./twins
@@ -69,7 +70,7 @@ pub fn choose(counts: Counts, seed: u64) -> Booklet {
         other == grade or count_of(other, taken) == count_of(other, earlier)
       }
 
-      made = riddle.make(grade, seed +% tried)
+      made = maker.make(grade, seed +% tried)
       tried += 1
       if find_twin(taken, made) is some(at) {
         passed_over.push(Twin { grade, seed: made.seed, original: taken[at].seed })

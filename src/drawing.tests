@@ -1,3 +1,4 @@
+import ./maker
 import ./plan { Plan, rect }
 import ./puzzle { Grade }
 import ./samples { area, depth, width }
@@ -17,7 +18,7 @@ fn expect_same_and_legible(made: Riddle, steps: [Step]) {
 
 test "a key's plan says the same with larger letters, and can still be read" {
   set_time_limit(120s)
-  made = riddle.make(each(Grade.all), u64(each(0..10)), draft_count: 1)
+  made = maker.make(each(Grade.all), u64(each(0..10)), draft_count: 1)
   expect_same_and_legible(made, made.puzzle.steps)
 }
 
@@ -31,7 +32,7 @@ test "the smallest room has space for a long name, its area and two arrows" {
     rect(136, 100, 272, 200),
     rect(136, 200, 408, 300),
   ])
-  donor = riddle.make(:easy, 2)
+  donor = maker.make(:easy, 2)
   made = Riddle(
     1,
     drawn,

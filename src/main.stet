@@ -2,6 +2,7 @@ import cli
 import io
 import ./booklet { Booklet, Counts }
 import ./fairness
+import ./maker
 import ./options { Options }
 import ./pages
 import ./puzzle { Grade }
@@ -39,7 +40,7 @@ fn save_booklet(chosen: Booklet, folder: Path) {
 data Saved { riddles: List<Riddle>, text: Text }
 
 fn run_single(grade: Grade, seed: u64, is_square: Bool, folder: Path) -> Saved {
-  usual = riddle.make(grade, seed)
+  usual = maker.make(grade, seed)
   made = if is_square { usual.squared() else fail NoSquarePlan {} } else { usual }
   save(made, folder)
   Saved { riddles: [made], text: wording.transcript(made) }

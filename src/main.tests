@@ -1,5 +1,6 @@
 // These tests run the real main on a simulated machine.
 import server/scenarios { CommandResult, main_host, read_file, run_command, write_file }
+import ./maker
 
 fn with_tool(scene: fn()) { scenarios.run(main, autostart: false, scene) }
 
@@ -12,7 +13,7 @@ fn saved_files() -> List<Text> {
 test "it prints the riddle that was asked for" with scenarios {
   with_tool(() => {
     expect run_command("--grade easy --seed 7")
-      == CommandResult { stdout: wording.transcript(riddle.make(:easy, 7)) + "\n" }
+      == CommandResult { stdout: wording.transcript(maker.make(:easy, 7)) + "\n" }
   })
 }
 
@@ -70,7 +71,7 @@ test "it saves in the current folder, or makes the one that's named" with scenar
   (option, folder) = each(("", ""), ("--out book/june", "book/june/"))
   with_tool(() => {
     expect run_command("-g easy -s 7 {option}").exit_code == 0
-    made = riddle.make(:easy, 7)
+    made = maker.make(:easy, 7)
     expect read_file("{folder}easy-7-plan.svg") == sheets.plan_sheet(made)
     expect read_file("{folder}easy-7-key.svg") == sheets.key_sheet(made)
   })
@@ -159,7 +160,7 @@ test "no list is printed if a page can't be saved" with scenarios {
 test "--square prints the usual text, and saves only the two square pictures" with scenarios {
   (option, folder) = each(("", ""), ("--out column", "column/"))
   with_tool(() => {
-    usual = riddle.make(:easy, 7)
+    usual = maker.make(:easy, 7)
     made = usual.squared() else panic("it was refused")
     expect run_command("-g easy -s 7 --square {option}")
       == CommandResult { stdout: wording.transcript(usual) + "\n" }

@@ -1,4 +1,5 @@
 import ./cards
+import ./maker
 import ./printer { Cutting }
 import ./puzzle { Grade }
 import ./viewer { Shape }
@@ -62,7 +63,7 @@ fn expect_keys(riddles: [Riddle], pages: [Text], first_page: Int) -> List<Int> {
 test "keys share pages and run on, with their plans and steps whole and under their own names" {
   set_time_limit(120s)
   riddles = Grade.all.flat_map(
-    grade => List.filled_by(4, seed => riddle.make(grade, u64(seed), draft_count: 1))
+    grade => List.filled_by(4, seed => maker.make(grade, u64(seed), draft_count: 1))
   )
   section = keys(riddles, 5)
   expect expect_keys(riddles, section.pages, 5) == section.starts
@@ -128,7 +129,7 @@ test "each puzzle appears once, with only its clues, and names the pages of its 
   riddles = Grade.all.flat_map(
     grade => List.filled_by(
       counts[Int(grade)],
-      at => riddle.make(grade, seed +% u64(at), draft_count: 1),
+      at => maker.make(grade, seed +% u64(at), draft_count: 1),
     )
   )
   if not riddles.is_empty() { expect_booklet(riddles) }
@@ -138,7 +139,7 @@ test "hints run on to a second page, after an odd number of easy puzzles" {
   set_time_limit(120s)
   riddles = List.filled_by(
     33,
-    at => riddle.make(
+    at => maker.make(
       if at < 31 { :easy } else { :medium },
       u64.max_value() - u64(at),
       draft_count: 1,
@@ -149,15 +150,15 @@ test "hints run on to a second page, after an odd number of easy puzzles" {
 }
 
 test "a hint names what the first step finds" {
-  expect viewer.words(lay_out([riddle.make(:easy, 1)])[1])
+  expect viewer.words(lay_out([maker.make(:easy, 1)])[1])
     .has("Puzzle 1: First find the area of Hall + Nursery.")
 }
 
 test "the tallest and widest easy plans fit two to a page" {
-  expect_booklet([1378, 236, 747, 768].map(seed => riddle.make(:easy, u64(seed))))
+  expect_booklet([1378, 236, 747, 768].map(seed => maker.make(:easy, u64(seed))))
 }
 
 test "the largest fiendish plans fit their pages" {
   set_time_limit(240s)
-  expect_booklet([riddle.make(:fiendish, u64(each(5318, 5775, 5889)))])
+  expect_booklet([maker.make(:fiendish, u64(each(5318, 5775, 5889)))])
 }

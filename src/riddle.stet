@@ -1,25 +1,13 @@
-// Makes a whole riddle from a seed: sets many puzzles, and keeps the most interesting.
-import random { Rng }
-import ./chain { Rule, Step }
+// A puzzle with its drawing and its rooms' names, and what's proved of every one.
 import ./distortion
-import ./facts { ratio }
 import ./fairness
-import ./house
 import ./plan { Plan, Rect }
-import ./puzzle { Grade, Puzzle }
+import ./puzzle { Puzzle }
 import ./ruler
 import ./setter
 import ./shortcut { Outcome }
 import ./soundness { Walls, is_true, walls_of }
 import ./square
-
-const drafts_to_compare = 60
-
-// From the smallest kind of room to the largest.
-const room_names: List<Text> = [
-  "Pantry", "Larder", "Porch", "Laundry", "Snug", "Den", "Office", "Nursery", "Study",
-  "Bedroom", "Kitchen", "Parlour", "Studio", "Lounge", "Library", "Hall", "Gallery", "Ballroom",
-]
 
 // The clues, the key and the drawing all come from one house. Only proofs can read that house, so
 // nothing which is printed can give it away.
@@ -90,75 +78,4 @@ pub fn Riddle.squared(self) -> Riddle? {
 
   drawn = try square.redraw(@drawn, @puzzle)
   Riddle { ..self, drawn, is_squared: true }
-}
-
-pub fn make(grade: Grade, seed: u64, draft_count: Size = drafts_to_compare) -> Riddle {
-  require draft_count >= 1
-  claim result.puzzle.grade == grade and result.seed == seed
-
-  var rng = random.stream(seed, Int(grade))
-  loop {
-    for (real, draft) in ranked_drafts(grade, draft_count, edit rng) {
-      best = setter.shorten(real, draft) else continue
-      if best.grade != grade { continue }
-      drawn = distortion.distort(real, best.clues, best.answer(), edit rng) else break
-
-      // This has to come last. A draft that can't be drawn starts a new batch, so passing over an
-      // unfair one any sooner would change numbers whose riddles have no fault.
-      if not fairness.needs_every_clue(drawn, best) { continue }
-
-      // If the search gives up, the riddle stands, since a number only loses its riddle for a fault
-      // that was found.
-      outcome = fairness.seek_shortcut(drawn, best)
-      if outcome is :found { continue }
-      return Riddle(seed, real, best, drawn, name_rooms(drawn, edit rng), outcome)
-    }
-  }
-}
-
-// Returns a batch of drafts, with the most interesting first.
-fn ranked_drafts(grade: Grade, draft_count: Size, edit rng: Rng) -> List<(Plan, Puzzle)> {
-  claim every draft in result { setter.is_set_on(draft.0, draft.1) }
-
-  var drafts = List<(Plan, Puzzle)>()
-  while drafts.size < draft_count {
-    real = house.divide(grade.room_count, edit rng)
-    if setter.set(real, grade, edit rng) is some(draft) { drafts.push((real, draft)) }
-  }
-
-  // Without some luck in the choice, the same few shapes of puzzle would win every time.
-  scores = drafts.map(((real, draft)) => interest(real.rooms, draft) + rng.below(8))
-  List.filled_by(drafts.size, at => at).sorted_by(at => -scores[at]).map(at => drafts[at])
-}
-
-// A good puzzle mixes the rules and needs every room. A dull one adds up room after room, works
-// with large numbers, or has an answer that's already printed on the plan.
-fn interest(rooms: [Rect], draft: Puzzle) -> Int {
-  rules = Rule.all.count(rule => draft.steps.any(step => step.rule == rule))
-  facts = draft.clues + draft.steps.map(step => step.found)
-  idle_rooms = rooms.count(room => not facts.any(fact => fact.quantity == :area(room)))
-  area_sums = draft.steps.count(step => step.rule is :add and step.found.quantity is :area(_))
-  large_numbers = facts.count(fact => fact.value > 100)
-  echoes = draft.clues.count(clue => clue.value == draft.answer().value)
-  cunning = if draft.steps.any(step => is_neat_ratio(step)) { 4 } else { 0 }
-  monotony = if rules < min(4, draft.steps.size - 2) { 10 } else { 0 }
-  merits = 2 * rules + cunning + draft.steps.size / 2
-  merits - monotony - 3 * idle_rooms - 2 * area_sums - large_numbers - 8 * echoes
-}
-
-// A ratio such as 2 : 3, which is a pleasure to spot.
-fn is_neat_ratio(step: Step) -> Bool {
-  if step.rule is not :scale { return false }
-  (from, to) = ratio(step.inputs[0], step.inputs[1])
-  2 <= max(from, to) <= 7
-}
-
-// Names go by the drawn size, so that they suit the picture and tell nothing more than it does.
-fn name_rooms(drawn: Plan, edit rng: Rng) -> List<Text> {
-  chosen = rng.sample(List.filled_by(room_names.size, at => at), drawn.rooms.size).sorted()
-  by_size =
-    List.filled_by(drawn.rooms.size, at => at).sorted_by(at => drawn.place(drawn.rooms[at]).area())
-  var names = List.filled_by(drawn.rooms.size, _ => Text())
-  for rank, room in by_size { names[room] = room_names[chosen[rank]] }
-  names
 }

@@ -1,32 +1,8 @@
 import ./facts { Fact, Quantity }
+import ./maker
 import ./model
 import ./plan { Axis }
-
-test "a seed always makes the same riddle, and the next seed another" {
-  grade = each(Grade.all)
-  (made, again) = (make(grade, 7, draft_count: 3), make(grade, 7, draft_count: 3))
-  expect (made.seed, made.puzzle, made.drawn, made.names)
-    == (7, again.puzzle, again.drawn, again.names)
-  expect made.puzzle != make(grade, 8, draft_count: 3).puzzle
-}
-
-test "every room has a name of its own" {
-  grade = each(Grade.all)
-  made = make(grade, 1, draft_count: 1)
-  expect Set.of(made.names).size == grade.room_count
-  expect made.names.all(name => room_names.has(name))
-}
-
-test "the chosen puzzle mixes the rules" {
-  made = make(:medium, u64(each(0..5)))
-  expect Set.of(made.puzzle.steps.map(step => step.rule)).size >= 4
-}
-
-test "easy riddles differ in length, and some need a ratio" {
-  puzzles = List.filled_by(20, seed => make(:easy, u64(seed)).puzzle)
-  expect Set.of(puzzles.map(made => made.steps.size)).size > 1
-  expect 0 < puzzles.count(made => made.steps.any(step => step.rule is :scale)) < puzzles.size
-}
+import ./puzzle { Grade }
 
 // Scales the drawing by each clue, and by each width and depth together.
 fn expect_a_ruler_to_miss(made: Riddle) {
@@ -54,12 +30,12 @@ fn expect_a_ruler_to_miss(made: Riddle) {
 
 test "scaling the drawing misses the answer by more than a tenth" (grade: Grade, seed: u64) {
   set_time_limit(120s)
-  expect_a_ruler_to_miss(make(grade, seed, draft_count: 1))
+  expect_a_ruler_to_miss(maker.make(grade, seed, draft_count: 1))
 }
 
 test "hard riddle 258, whose Kitchen once gave a miss of exactly a tenth" {
   set_time_limit(120s)
-  expect_a_ruler_to_miss(make(:hard, 258))
+  expect_a_ruler_to_miss(maker.make(:hard, 258))
 }
 
 fn pixels(made: Riddle, quantity: Quantity) -> F64 { F64(facts.size_on(made.drawn, quantity)) }
@@ -80,12 +56,12 @@ fn rounded_side(made: Riddle, axis: Axis, given: Fact) -> F64 {
 }
 
 test "the scale of easy riddle 26's given areas together doesn't give its answer" {
-  made = make(:easy, 26)
+  made = maker.make(:easy, 26)
   expect guess_from_areas(made).round() != F64(made.puzzle.answer().value)
 }
 
 test "measuring easy riddle 92 to the nearest metre doesn't give its answer" {
-  made = make(:easy, 92)
+  made = maker.make(:easy, 92)
   for given in made.puzzle.clues.filter(clue => clue.quantity is :length(_, _)) {
     expect rounded_side(made, :across, given) * rounded_side(made, :down, given)
       != F64(made.puzzle.answer().value)
@@ -108,7 +84,7 @@ fn expect_averages_and_rounding_to_miss(made: Riddle) {
 
 test "averaged scales miss by a tenth, and rounded sides miss too" (grade: Grade, seed: u64) {
   set_time_limit(120s)
-  expect_averages_and_rounding_to_miss(make(grade, seed, draft_count: 1))
+  expect_averages_and_rounding_to_miss(maker.make(grade, seed, draft_count: 1))
 }
 
 fn expect_same_but_square(usual: Riddle, made: Riddle) {
@@ -126,13 +102,13 @@ fn expect_same_but_square(usual: Riddle, made: Riddle) {
 
 test "any squared riddle is the same one, and can't be measured" (grade: Grade, seed: u64) {
   set_time_limit(120s)
-  usual = make(grade, seed, draft_count: 1)
+  usual = maker.make(grade, seed, draft_count: 1)
   if usual.squared() is some(made) { expect_same_but_square(usual, made) }
 }
 
 test "the first 40 easy riddles can all be squared" {
   set_time_limit(120s)
-  usual = make(:easy, u64(each(0..40)))
+  usual = maker.make(:easy, u64(each(0..40)))
   expect_same_but_square(usual, usual.squared() else panic("it was refused"))
 }
 
@@ -146,43 +122,35 @@ fn expect_the_shortest_key(made: Riddle) {
 test "a search of every chain finds none that's shorter than the key" {
   set_time_limit(120s)
   expect_the_shortest_key(
-    make(each(Grade.easy, Grade.medium, Grade.hard), u64(each(0..30)), draft_count: 2)
+    maker.make(each(Grade.easy, Grade.medium, Grade.hard), u64(each(0..30)), draft_count: 2)
   )
 }
 
 test "medium riddle 0, whose key once took nine steps, takes eight" {
-  made = make(:medium, 0)
+  made = maker.make(:medium, 0)
   expect made.puzzle.steps.map(step => step.found.value).sorted() == [7, 9, 10, 12, 14, 28, 66, 126]
   expect_the_shortest_key(made)
 }
 
 test "a search of every chain finds none that's shorter than a fiendish key" {
   set_time_limit(120s)
-  expect_the_shortest_key(make(:fiendish, u64(each(0..12)), draft_count: 1))
+  expect_the_shortest_key(maker.make(:fiendish, u64(each(0..12)), draft_count: 1))
 }
 
 test "hard riddle 17 passes over a draft that a shortcut makes medium" {
   set_time_limit(120s)
-  made = make(:hard, 17)
+  made = maker.make(:hard, 17)
   expect made.puzzle.steps.size >= 10
   expect_the_shortest_key(made)
 }
 
 test "no chain at all reaches the answer with a clue left out" {
   set_time_limit(120s)
-  made = make(each(Grade.all), u64(each(0..5)), draft_count: 1)
+  made = maker.make(each(Grade.all), u64(each(0..5)), draft_count: 1)
   for spared in made.puzzle.clues {
     others = made.puzzle.clues.filter(clue => clue != spared)
     expect not model.has_chain_within(1000, made.drawn.rooms, others, made.puzzle.answer().quantity)
   }
-}
-
-test "a room that's drawn larger has a grander name, whatever its real size" {
-  made = make(each(Grade.all), u64(each(0..5)), draft_count: 1)
-  by_name = made.drawn.rooms.sorted_by(
-    room => room_names.find(made.name_of(room)) else panic("it's listed")
-  )
-  expect by_name.map(room => made.drawn.place(room).area()).is_sorted()
 }
 
 fn spare_clues(made: Riddle) -> List<Fact> {
@@ -192,12 +160,12 @@ fn spare_clues(made: Riddle) -> List<Fact> {
 test "medium 1 and 48 and hard 23 need every clue, even if walls are extended" {
   set_time_limit(120s)
   (grade, seed) = each((Grade.medium, 1), (Grade.medium, 48), (Grade.hard, 23))
-  expect spare_clues(make(grade, u64(seed))) == []
+  expect spare_clues(maker.make(grade, u64(seed))) == []
 }
 
 test "any riddle needs every clue, even if walls are extended" (grade: Grade, seed: u64) {
   set_time_limit(120s)
-  expect spare_clues(make(grade, seed, draft_count: 1)) == []
+  expect spare_clues(maker.make(grade, seed, draft_count: 1)) == []
 }
 
 fn has_shortcut(made: Riddle, max_steps: Size) -> Bool {
@@ -206,23 +174,23 @@ fn has_shortcut(made: Riddle, max_steps: Size) -> Bool {
 }
 
 test "medium 1 and 30 take six steps, even if walls are extended" {
-  expect not has_shortcut(make(:medium, u64(each(1, 30))), 5)
+  expect not has_shortcut(maker.make(:medium, u64(each(1, 30))), 5)
 }
 
 test "hard 13 and 46 take ten steps, even if walls are extended" {
   set_time_limit(120s)
-  expect not has_shortcut(make(:hard, u64(each(13, 46))), 9)
+  expect not has_shortcut(maker.make(:hard, u64(each(13, 46))), 9)
 }
 
 test "any riddle up to hard keeps its grade, even if walls are extended" (seed: u64) {
   set_time_limit(120s)
   for (grade, too_few) in [(Grade.easy, 2), (Grade.medium, 5), (Grade.hard, 9)] {
-    expect not has_shortcut(make(grade, seed, draft_count: 1), too_few)
+    expect not has_shortcut(maker.make(grade, seed, draft_count: 1), too_few)
   }
 }
 
 // The model would take too long over fourteen steps.
 test "fiendish 7 takes more than eleven steps, even if walls are extended" {
   set_time_limit(480s)
-  expect not has_shortcut(make(:fiendish, 7), 11)
+  expect not has_shortcut(maker.make(:fiendish, 7), 11)
 }

@@ -1,3 +1,4 @@
+import ./maker
 import ./paper { Part }
 import ./printer
 import ./sheets
@@ -16,7 +17,7 @@ test "as a plan grows it shrinks, gets larger letters, lies sideways and is then
 }
 
 test "a plan is the riddle's own and ready to print, whichever way it has to fit" {
-  made = riddle.make(:medium, 464)
+  made = maker.make(:medium, 464)
   (width, height, is_sideways) =
     each((paper.body.x, 600, false), (710, 600, false), (350, 710, true))
   var part = Part(1)

@@ -1,9 +1,10 @@
+import ./arrows
+import ./cards
+import ./maker
+import ./plan { Axis, Plan, Rect }
 import ./puzzle { Grade }
 import ./svg { Colour }
 import ./viewer { Mark }
-import ./arrows
-import ./cards
-import ./plan { Axis, Plan, Rect }
 
 fn expect_plan_to_show(made: Riddle, sheet: Str, marks: [Mark]) -> viewer.View {
   shown = viewer.view(sheet)
@@ -28,18 +29,18 @@ fn expect_values_in_place(made: Riddle) {
 
 test "each value is in its room or on its arrow, with its step's number" (grade: Grade, seed: u64) {
   set_time_limit(120s)
-  expect_values_in_place(riddle.make(grade, seed, draft_count: 1))
+  expect_values_in_place(maker.make(grade, seed, draft_count: 1))
 }
 
 test "values are in place on the first six riddles of each grade" {
-  expect_values_in_place(riddle.make(each(Grade.all), u64(each(0..6)), draft_count: 1))
+  expect_values_in_place(maker.make(each(Grade.all), u64(each(0..6)), draft_count: 1))
 }
 
 test "values are in place on every kind of arrow" {
   set_time_limit(480s)
   var found = List<arrows.Arrow>()
   for seed in 0..120 {
-    made = riddle.make(if seed % 2 == 0 { :hard } else { :fiendish }, u64(seed), draft_count: 1)
+    made = maker.make(if seed % 2 == 0 { :hard } else { :fiendish }, u64(seed), draft_count: 1)
     expect_values_in_place(made)
     found += arrows.arrange(made.drawn, made.puzzle.steps.map(step => step.found))
   }
@@ -67,7 +68,7 @@ fn expect_cards_in_order(made: Riddle) {
 }
 
 test "the key's cards are numbered in reading order, each with its own step's words and diagram" {
-  made = riddle.make(each(Grade.all), u64(each(0..10)), draft_count: 1)
+  made = maker.make(each(Grade.all), u64(each(0..10)), draft_count: 1)
   expect_cards_in_order(made)
 }
 
@@ -76,11 +77,11 @@ test "any key's cards are whole, with no line ending in a ratio or a sum" (
   seed: u64,
 ) {
   set_time_limit(120s)
-  expect_cards_in_order(riddle.make(grade, seed, draft_count: 1))
+  expect_cards_in_order(maker.make(grade, seed, draft_count: 1))
 }
 
 test "the puzzle sheet has no words but its heading, its plan and its footer" {
-  made = riddle.make(each(Grade.all), u64(each(0..5)), draft_count: 1)
+  made = maker.make(each(Grade.all), u64(each(0..5)), draft_count: 1)
   page = viewer.shapes(plan_sheet(made))
   on_plan = viewer.large_plan(page)
   expect viewer.words_in(page.filter(shape => not on_plan.has(shape))) == [
@@ -92,18 +93,18 @@ test "the puzzle sheet has no words but its heading, its plan and its footer" {
 }
 
 test "no dotted line strikes through an area in the key of easy riddle 127" {
-  viewer.expect_legible(key_sheet(riddle.make(:easy, 127)))
+  viewer.expect_legible(key_sheet(maker.make(:easy, 127)))
 }
 
 test "every label on both sheets can be read" {
   set_time_limit(120s)
-  made = riddle.make(each(Grade.all), u64(each(0..60)), draft_count: 1)
+  made = maker.make(each(Grade.all), u64(each(0..60)), draft_count: 1)
   viewer.expect_legible(plan_sheet(made))
   viewer.expect_legible(key_sheet(made))
 }
 
 test "only the unknown room is highlighted" {
-  made = riddle.make(each(Grade.all), 3, draft_count: 1)
+  made = maker.make(each(Grade.all), 3, draft_count: 1)
   page = viewer.shapes(plan_sheet(made))
   [room] = page.filter(shape => shape.has("fill", Colour.unknown.code)) else panic("not one room")
   (x, y) = (page.first_where(shape => shape.words == "?") else panic("no question mark")).points[0]
@@ -137,18 +138,18 @@ fn expect_square_sheets(usual: Riddle, made: Riddle) {
 
 test "every house on any squared riddle's sheets is square" (grade: Grade, seed: u64) {
   set_time_limit(120s)
-  usual = riddle.make(grade, seed, draft_count: 1)
+  usual = maker.make(grade, seed, draft_count: 1)
   if usual.squared() is some(made) { expect_square_sheets(usual, made) }
 }
 
 test "square sheets can be read whether walls were stretched, moved or brought closer" {
   set_time_limit(120s)
-  usual = riddle.make(:easy, u64(each(1, 25, 88, 0, 7, 35, 61, 68)))
+  usual = maker.make(:easy, u64(each(1, 25, 88, 0, 7, 35, 61, 68)))
   expect_square_sheets(usual, usual.squared() else panic("it was refused"))
 }
 
 test "a house that's square already keeps its large plans, and only its diagrams change" {
-  usual = riddle.make(:easy, 88)
+  usual = maker.make(:easy, 88)
   made = usual.squared() else panic("it was refused")
   expect plan_sheet(made) == plan_sheet(usual)
   expect viewer.large_plan(viewer.shapes(key_sheet(made)))
@@ -159,5 +160,5 @@ test "a house that's square already keeps its large plans, and only its diagrams
 
 test "the keys of easy 59171 and 79 move a ratio and a length whole to the next line" {
   (seed, line) = each((59171, "51 : 34 = 3 : 2."), (79, "10 m deep."))
-  expect viewer.words(key_sheet(riddle.make(:easy, u64(seed)))).has(line)
+  expect viewer.words(key_sheet(maker.make(:easy, u64(seed)))).has(line)
 }

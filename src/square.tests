@@ -1,34 +1,34 @@
+import ./maker
 import ./puzzle { Grade }
-import ./riddle
 
 test "a wall goes to the nearest pixel, and a half goes up" {
   expect scaled([0, 101, 102, 103, 106, 400], 500) == [0, 126, 128, 129, 133, 500]
 }
 
 test "easy 1 is stretched down the page" {
-  usual = riddle.make(:easy, 1).drawn
+  usual = maker.make(:easy, 1).drawn
   expect usual.xs.last() == 573 and usual.ys == [0, 291, 348, 458]
   expect stretched(usual) == Plan { ..usual, ys: [0, 364, 435, 573] }
 }
 
 test "easy 25 is stretched across the page" {
-  usual = riddle.make(:easy, 25).drawn
+  usual = maker.make(:easy, 25).drawn
   expect usual.xs.last() == 292 and usual.ys.last() == 412
   expect stretched(usual).xs.last() == 412 and stretched(usual).ys == usual.ys
 }
 
 test "easy 88 is square already" {
-  usual = riddle.make(:easy, 88).drawn
+  usual = maker.make(:easy, 88).drawn
   expect stretched(usual) == usual
 }
 
 test "the walls stay in proportion if that fools a ruler" {
-  made = riddle.make(:easy, u64(each(1, 25, 88)))
+  made = maker.make(:easy, u64(each(1, 25, 88)))
   expect redraw(made.drawn, made.puzzle) == stretched(made.drawn)
 }
 
 test "easy 7 could be measured once it's stretched, so its walls move a little" {
-  made = riddle.make(:easy, 7)
+  made = maker.make(:easy, 7)
   even = stretched(made.drawn)
   expect even.xs == [0, 143, 358] and even.ys == [0, 160, 238, 358]
   expect not fools_ruler(even, made.puzzle)
@@ -37,7 +37,7 @@ test "easy 7 could be measured once it's stretched, so its walls move a little" 
 }
 
 test "no square plan of easy 2611 is found that fools a ruler" {
-  made = riddle.make(:easy, 2611)
+  made = maker.make(:easy, 2611)
   expect redraw(made.drawn, made.puzzle) is none
 }
 
@@ -68,7 +68,7 @@ test "a room that may be narrow can be 100 pixels wide" {
 
 test "a room is narrowed only if nothing is found otherwise" {
   (seed, is_narrowed) = each((0, false), (5, false), (35, true), (61, true), (68, true))
-  made = riddle.make(:easy, u64(seed))
+  made = maker.make(:easy, u64(seed))
   floor = redraw(made.drawn, made.puzzle) else panic("it can be drawn square")
   expect fools_ruler(floor, made.puzzle)
   expect floor.rooms.any(room => floor.place(room).x.length() < 136) == is_narrowed
@@ -76,7 +76,7 @@ test "a room is narrowed only if nothing is found otherwise" {
 
 test "no wall that has moved could go a pixel back" (grade: Grade, seed: u64) {
   set_time_limit(120s)
-  made = riddle.make(grade, seed, draft_count: 1)
+  made = maker.make(grade, seed, draft_count: 1)
   floor = redraw(made.drawn, made.puzzle) else return
   expect fools_ruler(floor, made.puzzle)
   for axis in Axis.all {
@@ -91,7 +91,7 @@ test "no wall that has moved could go a pixel back" (grade: Grade, seed: u64) {
 }
 
 test "the Bedroom of medium 42 may not be narrowed, since its depth is shown inside it" {
-  made = riddle.make(:medium, 42)
+  made = maker.make(:medium, 42)
   expect rooms_without_depth_arrows(made.drawn, made.puzzle)
     == made.drawn.rooms.filter(room => made.name_of(room) != "Bedroom")
 }

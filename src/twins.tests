@@ -1,9 +1,10 @@
+import ./maker
 import ./plan { Span }
 import ./puzzle { Grade }
 
 test "the ticket's twins have the same pattern" {
   (grade, first, second) = each((Grade.easy, 1, 3), (Grade.easy, 2, 7), (Grade.medium, 22, 25))
-  expect pattern(riddle.make(grade, u64(first))) == pattern(riddle.make(grade, u64(second)))
+  expect pattern(maker.make(grade, u64(first))) == pattern(maker.make(grade, u64(second)))
 }
 
 // A slow model, which turns a tracing of one riddle and lays it over the other.
@@ -65,7 +66,7 @@ fn position_that_fits(take tracing: Tracing, other: Tracing) -> Int? {
 
 test "patterns are equal exactly when one riddle can be turned or mirrored into the other" {
   set_time_limit(120s)
-  riddles = List.filled_by(150, seed => riddle.make(:easy, u64(seed), draft_count: 10))
+  riddles = List.filled_by(150, seed => maker.make(:easy, u64(seed), draft_count: 10))
   (patterns, tracings) = (riddles.map(made => pattern(made)), riddles.map(made => tracing_of(made)))
   var positions = Set<Int>()
   for second in 0..riddles.size {

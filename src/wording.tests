@@ -1,3 +1,4 @@
+import ./maker
 import ./puzzle { Grade }
 import ./reader { Reader, blanks }
 import ./samples { small_riddle, width }
@@ -32,7 +33,7 @@ test "a length that no block has is named by its walls" {
 }
 
 test "a ratio says where a length came from, if it was found under another name" {
-  made = riddle.make(:easy, 21)
+  made = maker.make(:easy, 21)
   [first, second, _] = made.puzzle.steps else panic("it takes three steps")
   expect first.found.value == 6 and second.rule is :scale and second.inputs.has(first.found)
   room = explain(made, first).goal.trim_prefix("The depth of ")
@@ -42,7 +43,7 @@ test "a ratio says where a length came from, if it was found under another name"
 fn number(word: Str) -> Int { word.to_int() else panic("not a whole number") }
 
 test "every printed sum is right, and stays whole from left to right" {
-  made = riddle.make(each(Grade.all), u64(each(0..10)), draft_count: 3)
+  made = maker.make(each(Grade.all), u64(each(0..10)), draft_count: 3)
   for step in made.puzzle.steps {
     sum = explain(made, step).sum
     words = sum.words().list()
@@ -91,7 +92,7 @@ fn expect_to_read_back(made: Riddle) {
 
 test "a reader gets the clues and the steps back from the words" (grade: Grade, seed: u64) {
   set_time_limit(120s)
-  expect_to_read_back(riddle.make(grade, seed, draft_count: 1))
+  expect_to_read_back(maker.make(grade, seed, draft_count: 1))
 }
 
 test "every kind of name and reason is read back" {
@@ -99,7 +100,7 @@ test "every kind of name and reason is read back" {
   var words = ""
   for grade in Grade.all {
     for seed in 0..20 {
-      made = riddle.make(grade, u64(seed), draft_count: 1)
+      made = maker.make(grade, u64(seed), draft_count: 1)
       expect_to_read_back(made)
       words += transcript(made)
     }
@@ -113,7 +114,7 @@ test "every kind of name and reason is read back" {
 
 // A key seldom needs some of these, such as a distance from a top wall.
 test "every length and block of a plan has a name that picks it out" {
-  made = riddle.make(each(Grade.all), u64(each(0..5)), draft_count: 1)
+  made = maker.make(each(Grade.all), u64(each(0..5)), draft_count: 1)
   var quantities = plan.blocks(made.drawn.rooms).map(block => Quantity.area(block))
   for axis in Axis.all {
     for to in 0..made.drawn.walls(axis).size {
