@@ -1,4 +1,7 @@
+import ./maker
+import ./measurer { expect_a_ruler_to_miss, expect_averages_and_rounding_to_miss }
 import ./plan { rect }
+import ./puzzle { Grade }
 import ./samples { area, depth, width }
 
 // Two rooms side by side, drawn 50 pixels deep. The left one is 40 pixels wide.
@@ -28,4 +31,32 @@ test "sides that round to the answer don't fool a ruler, and a half may round ei
   (clue, answer) = (width(0, 1, 4), area(1, 0, 2, 1, 15))
   expect not is_fooled(drawn_with(each(25, 26, 34, 35)), [clue], answer)
   expect is_fooled(drawn_with(each(24, 36)), [clue], answer)
+}
+
+test "scaling the drawing misses the answer by more than a tenth" (grade: Grade, seed: u64) {
+  set_time_limit(120s)
+  expect_a_ruler_to_miss(maker.make(grade, seed, draft_count: 1))
+}
+
+test "hard riddle 258, whose Kitchen once gave a miss of exactly a tenth" {
+  set_time_limit(120s)
+  expect_a_ruler_to_miss(maker.make(:hard, 258))
+}
+
+test "the scale of easy riddle 26's given areas together doesn't give its answer" {
+  made = maker.make(:easy, 26)
+  expect measurer.guess_from_areas(made).round() != F64(made.puzzle.answer().value)
+}
+
+test "measuring easy riddle 92 to the nearest metre doesn't give its answer" {
+  made = maker.make(:easy, 92)
+  for given in made.puzzle.clues.filter(clue => clue.quantity is :length(_, _)) {
+    expect measurer.rounded_side(made, :across, given) * measurer.rounded_side(made, :down, given)
+      != F64(made.puzzle.answer().value)
+  }
+}
+
+test "averaged scales miss by a tenth, and rounded sides miss too" (grade: Grade, seed: u64) {
+  set_time_limit(120s)
+  expect_averages_and_rounding_to_miss(maker.make(grade, seed, draft_count: 1))
 }
