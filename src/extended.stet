@@ -1,6 +1,7 @@
 // A plan with every wall extended across the house, so that a step may use any rectangle between
 // four wall lines. That allows hundreds of times more steps than whole rooms do, which is too many
-// for solver.stet's maps. So each quantity has a number here.
+// for solver.stet's maps. So each quantity has a number here. solver.stet compares the four
+// searches.
 import ./chain { Rule }
 import ./facts { Fact, Quantity, Value }
 import ./inferences
@@ -9,9 +10,9 @@ import ./shortcut { Outcome, Use }
 import ./solver
 
 // An inference between numbered quantities. One with two inputs repeats the second.
-data Way { rule: Rule, inputs: [u16; 3], output: u16 }
+data GridStep { rule: Rule, inputs: [u16; 3], output: u16 }
 
-pub type Grid { depth_count: Size, quantities: List<Quantity>, by_input: List<List<Way>> }
+pub type Grid { depth_count: Size, quantities: List<Quantity>, by_input: List<List<GridStep>> }
 
 pub fn Grid.new(outline: Rect) -> Grid {
   (widths, depths) = (spans(outline.x.to), spans(outline.y.to))
@@ -21,14 +22,14 @@ pub fn Grid.new(outline: Rect) -> Grid {
   quantities = (lengths + rectangles.map(block => Quantity.area(block))).sorted_by(
     quantity => number(quantity, depths.size)
   )
-  var by_input = quantities.map(_ => List<Way>())
+  var by_input = quantities.map(_ => List<GridStep>())
   inferences.among(rectangles, (rule, inputs, output) => {
     (a, b) = (number(inputs[0], depths.size), number(inputs[1], depths.size))
     c = if inputs.size > 2 { number(inputs[2], depths.size) } else { b }
-    way = Way { rule, inputs: [a, b, c], output: number(output, depths.size) }
-    by_input[a].push(way)
-    by_input[b].push(way)
-    if c != b { by_input[c].push(way) }
+    step = GridStep { rule, inputs: [a, b, c], output: number(output, depths.size) }
+    by_input[a].push(step)
+    by_input[b].push(step)
+    if c != b { by_input[c].push(step) }
   })
 
   Grid { depth_count: depths.size, quantities, by_input }
@@ -60,7 +61,7 @@ fn number(quantity: Quantity, depth_count: Size) -> u16 {
 }
 
 // Returns none unless the inputs are known, and the rules allow the step with their values.
-fn Way.value(self, known: [Fact?]) -> Value? {
+fn GridStep.value(self, known: [Fact?]) -> Value? {
   solver.work_out(@rule, [try known[@inputs[0]], try known[@inputs[1]], try known[@inputs[2]]])
 }
 
@@ -71,9 +72,9 @@ fn Grid.work_out_all(self, clues: [Fact]) -> List<Fact?> {
     at = number(fact.quantity, @depth_count)
     if known[at] is not none { continue }
     known[at] = fact
-    for way in @by_input[at] {
-      if known[way.output] is none and way.value(known) is some(value) {
-        waiting.push(Fact { quantity: @quantities[way.output], value })
+    for step in @by_input[at] {
+      if known[step.output] is none and step.value(known) is some(value) {
+        waiting.push(Fact { quantity: @quantities[step.output], value })
       }
     }
   }
@@ -100,25 +101,29 @@ pub fn Grid.search(
   shortcut.search(uses, given, number(unknown, @depth_count), max_steps, max_tries)
 }
 
-// A ratio among four areas can often be read along either axis, but is listed once.
-fn Grid.uses_of(self, fact: u16, known: [Fact?]) -> List<Use> {
-  var uses = List<Use>()
-  for way in @by_input[fact] {
-    if way.value(known) is none { continue }
-    [a, b, c] = way.inputs
-    (first, second) = if a == fact {
-      (b, c)
-    } else if b == c {
-      (a, a)
-    } else if b == fact {
-      (a, c)
-    } else {
-      (a, b)
-    }
-
-    uses.push(Use { others: [min(first, second), max(first, second)], output: way.output })
+// The inputs that a step needs besides `fact`, in rising order. If there's one, it's repeated.
+fn GridStep.inputs_besides(self, fact: u16) -> [u16; 2] {
+  var lowest = u16.max_value(), highest: u16 = 0
+  for input in @inputs {
+    if input == fact { continue }
+    lowest = min(lowest, input)
+    highest = max(highest, input)
   }
 
+  [lowest, highest]
+}
+
+// The allowed steps that take `fact` as an input.
+fn Grid.uses_of(self, fact: u16, known: [Fact?]) -> List<Use> {
+  var uses = List<Use>()
+  for step in @by_input[fact] {
+    if step.value(known) is none { continue }
+    uses.push(Use { others: step.inputs_besides(fact), output: step.output })
+  }
+
+  // A ratio among four areas can often be read along either axis, so sorting brings the two copies
+  // together. The key is the three numbers side by side in one Int, as that's the quickest sort for
+  // a long list. The search tries facts in this order, so another could change where it gives up.
   uses.sort_by_int(use => (Int(use.others[0]) << 32) | (Int(use.others[1]) << 16) | Int(use.output))
   uses.dedup()
   uses

@@ -1,5 +1,5 @@
 // Settles whether the goal can be reached within some number of steps. shortest.stet does that for
-// the key, but with walls extended it would take minutes.
+// the key, but with walls extended it would take minutes. solver.stet compares the four searches.
 //
 // The search works forward from the clues, and tries each set of facts once. A cut is a set of
 // facts that no chain can avoid, so cuts that have no fact in common each take a step of their own.
@@ -52,7 +52,7 @@ fn Progress.forget(edit self, fact: u16, offered_count: Size) {
   @offered.truncate(offered_count)
 }
 
-type Search {
+type ForwardSearch {
   uses: [List<Use>],
   goal: u16,
   cuts_by_fact: List<Cuts>,
@@ -83,7 +83,7 @@ pub fn search(
     }
   }
 
-  var state = Search { uses, goal, cuts_by_fact, progress, tries_left: max_tries }
+  var state = ForwardSearch { uses, goal, cuts_by_fact, progress, tries_left: max_tries }
   outcome = state.go_on(0, unmet, max_steps - 1)
   if outcome is not :gave_up { return outcome }
   for _ in 0..greedy_attempts {
@@ -96,7 +96,7 @@ pub fn search(
 }
 
 // Learns at most `spare` facts before the goal, and none that was offered before place `from`.
-fn Search.go_on(edit self, from: Size, unmet: Cuts, spare: Int) -> Outcome {
+fn ForwardSearch.go_on(edit self, from: Size, unmet: Cuts, spare: Int) -> Outcome {
   if @progress.is_offered[@goal] { return :found }
   if @tries_left == 0 { return :gave_up }
   @tries_left = @tries_left.map(tries => tries - 1)

@@ -1,5 +1,6 @@
 // Finds the shortest chain that the rules allow. This is too slow for the thousands of searches
-// that go into a riddle's drafts, so it's run on just the one that's chosen.
+// that go into a riddle's drafts, so it's run on just the one that's chosen. solver.stet compares
+// the four searches.
 //
 // Each step finds one fact, so the shortest chain is the smallest set of facts within which the
 // unknown can be reached. A cut is a set of facts that no chain can avoid. The search only tries
@@ -11,10 +12,10 @@ import ./inferences { Inference }
 import ./plan { Rect }
 import ./solver { Solver }
 
-// An inference, with its facts numbered. The clues are left out of `inputs`.
-data Way { inputs: BitSet, output: Size }
+// The facts that one inference needs besides the clues, and the one that it gives, by number.
+data Recipe { inputs: BitSet, output: Size }
 
-type Search { ways: List<Way>, fact_count: Size, goal: Size, cuts: List<BitSet> = [] }
+type SetSearch { recipes: List<Recipe>, fact_count: Size, goal: Size, cuts: List<BitSet> = [] }
 
 // Returns the shortest chain, or none if there's none with fewer than `limit` steps.
 pub fn chain_under(limit: Size, rooms: [Rect], clues: [Fact], unknown: Quantity) -> List<Step>? {
@@ -24,8 +25,13 @@ pub fn chain_under(limit: Size, rooms: [Rect], clues: [Fact], unknown: Quantity)
     .possible_inferences(clues)
     .filter(inference => not clues.any(clue => clue.quantity == inference.output))
   quantities = Set.of(possible.map(inference => inference.output)).keys()
-  ways = possible.map(inference => numbered(inference, quantities))
-  var search = Search { ways, fact_count: quantities.size, goal: try quantities.find(unknown) }
+  recipes = possible.map(inference => numbered(inference, quantities))
+  var search = SetSearch {
+    recipes,
+    fact_count: quantities.size,
+    goal: try quantities.find(unknown),
+  }
+
   var best = try search.complete(BitSet(), BitSet(), limit - 1)
   while search.complete(BitSet(), BitSet(), best.count() - 1) is some(smaller) { best = smaller }
 
@@ -34,15 +40,15 @@ pub fn chain_under(limit: Size, rooms: [Rect], clues: [Fact], unknown: Quantity)
   Solver.of(possible.filter(inference => needed.has(inference.output))).solve(clues, unknown)
 }
 
-fn numbered(inference: Inference, quantities: [Quantity]) -> Way {
-  Way {
+fn numbered(inference: Inference, quantities: [Quantity]) -> Recipe {
+  Recipe {
     inputs: BitSet.of(inference.inputs.filter_map(input => quantities.find(input))),
     output: quantities.find(inference.output) else panic("every output is listed"),
   }
 }
 
 // Adds at most `spare` facts to `chosen`, none of them banned, so that the goal can be reached.
-fn Search.complete(edit self, chosen: BitSet, take banned: BitSet, spare: Int) -> BitSet? {
+fn SetSearch.complete(edit self, chosen: BitSet, take banned: BitSet, spare: Int) -> BitSet? {
   if spare < 0 { return none }
   if @cuts.all(cut => cut.has_any(chosen)) {
     if @reaches_goal(chosen) { return chosen }
@@ -65,12 +71,12 @@ fn Search.complete(edit self, chosen: BitSet, take banned: BitSet, spare: Int) -
   none
 }
 
-fn Search.reaches_goal(self, allowed: BitSet) -> Bool {
+fn SetSearch.reaches_goal(self, allowed: BitSet) -> Bool {
   var known = BitSet(), is_growing = true
   while is_growing {
     is_growing = false
-    for way in @ways {
-      if allowed.has(way.output) and known.has_all(way.inputs) and known.add(way.output) {
+    for recipe in @recipes {
+      if allowed.has(recipe.output) and known.has_all(recipe.inputs) and known.add(recipe.output) {
         is_growing = true
       }
     }
@@ -81,7 +87,7 @@ fn Search.reaches_goal(self, allowed: BitSet) -> Bool {
 
 // Grows a set that fails until any other fact would make it succeed. Every chain needs one of
 // those.
-fn Search.cut_that_misses(self, take failing: BitSet) -> BitSet {
+fn SetSearch.cut_that_misses(self, take failing: BitSet) -> BitSet {
   for fact in 0..@fact_count {
     if not @reaches_goal(with_fact(copy failing, fact)) { failing.add(fact) }
   }

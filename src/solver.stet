@@ -1,4 +1,15 @@
-// Searches for a short chain from the clues to an unknown. It never sees where the walls stand.
+// Searches for a short chain from the clues to an unknown. This is one of four searches, which each
+// answer their own question. None of them sees where the walls stand.
+//
+// setter.stet asks two, which use only rectangles made of whole rooms:
+// - solver.stet: what's a short chain? It's quick enough to try each clue of each draft, but may
+//   miss the shortest.
+// - shortest.stet: what's the shortest chain? That becomes the key.
+//
+// fairness.stet asks the other two, for a reader who extends walls. Neither returns a chain:
+// - extended.stet: can the unknown be found at all? That shows whether a clue is spare.
+// - shortcut.stet: can it be found within so many steps? That shows whether the grade holds.
+//   extended.stet lists the steps for it, and it's the only search that may give up.
 import ./chain { Rule, Step }
 import ./facts { Fact, Quantity, Value, whole_quotient }
 import ./inferences { Inference }
