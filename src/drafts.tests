@@ -7,6 +7,6 @@ test "the chosen puzzle mixes the rules" {
 
 test "easy riddles differ in length, and some need a ratio" {
   puzzles = List.filled_by(20, seed => maker.make(:easy, u64(seed)).puzzle)
-  expect Set.of(puzzles.map(made => made.steps.size)).size > 1
-  expect 0 < puzzles.count(made => made.steps.any(step => step.rule is :scale)) < puzzles.size
+  expect Set.of(puzzles.map(puzzle => puzzle.steps.size)).size > 1
+  expect 0 < puzzles.count(puzzle => puzzle.steps.any(step => step.rule is :scale)) < puzzles.size
 }

@@ -42,11 +42,11 @@ test "every length and rectangle has a number of its own" {
 
 test "the model agrees on which of a draft's clues can be spared" {
   set_time_limit(120s)
-  (real, made) = draft(each(Grade.easy, Grade.medium, Grade.hard), each(0..20))
-  (grid, unknown) = (Grid(real.outline()), made.answer().quantity)
-  expect made.clues.filter(
-    spared => grid.can_solve(made.clues.filter(clue => clue != spared), unknown)
-  ) == model.spare_clues(real.rooms, made.clues, unknown)
+  (real, puzzle) = draft(each(Grade.easy, Grade.medium, Grade.hard), each(0..20))
+  (grid, unknown) = (Grid(real.outline()), puzzle.answer().quantity)
+  expect puzzle.clues.filter(
+    spared => grid.can_solve(puzzle.clues.filter(clue => clue != spared), unknown)
+  ) == model.spare_clues(real.rooms, puzzle.clues, unknown)
 }
 
 fn fewest_steps(outline: Rect, clues: [Fact], unknown: Quantity) -> Size {
@@ -58,20 +58,20 @@ fn fewest_steps(outline: Rect, clues: [Fact], unknown: Quantity) -> Size {
 
 test "the model agrees on the fewest steps that a draft takes" {
   set_time_limit(120s)
-  (real, made) = draft(each(Grade.easy, Grade.medium), each(0..40))
-  (rooms, clues, unknown) = (real.rooms, made.clues, made.answer().quantity)
+  (real, puzzle) = draft(each(Grade.easy, Grade.medium), each(0..40))
+  (rooms, clues, unknown) = (real.rooms, puzzle.clues, puzzle.answer().quantity)
   steps = fewest_steps(real.outline(), clues, unknown)
   expect model.has_extended_chain_within(steps, rooms, clues, unknown)
   expect not model.has_extended_chain_within(steps - 1, rooms, clues, unknown)
 }
 
-// These counts are an editor's, for the puzzles that the numbers first gave.
-test "the first medium 1 takes 5 steps" {
+// The counts in these five tests are an editor's, and don't come from the program.
+test "six rooms that wind around the Lounge take 5 steps, too few for medium" {
   expect fewest_steps(rect(0, 0, 3, 3), areas_beside_library() + [depth(2, 3, 3)], :area(library))
     == 5
 }
 
-test "medium 5 takes 6 steps" {
+test "the clues of medium 5 take 6 steps, just enough for medium" {
   clues = [
     width(0, 2, 9),
     depth(0, 1, 3),
@@ -83,7 +83,7 @@ test "medium 5 takes 6 steps" {
   expect fewest_steps(rect(0, 0, 3, 3), clues, :area(rect(0, 1, 1, 3))) == 6
 }
 
-test "the first medium 30 takes 5 steps" {
+test "a draft with a width and a depth takes 5 steps, too few for medium" {
   clues = [
     width(1, 2, 5),
     depth(0, 2, 8),
@@ -95,7 +95,7 @@ test "the first medium 30 takes 5 steps" {
   expect fewest_steps(rect(0, 0, 3, 3), clues, :area(rect(2, 2, 3, 3))) == 5
 }
 
-test "the first hard 13 takes 7 steps" {
+test "a draft of nine rooms takes 7 steps, too few for hard" {
   clues = [
     width(3, 4, 3),
     area(1, 1, 2, 2, 24),
@@ -109,7 +109,7 @@ test "the first hard 13 takes 7 steps" {
   expect fewest_steps(rect(0, 0, 5, 3), clues, :area(rect(0, 0, 3, 1))) == 7
 }
 
-test "the first fiendish 7 takes 11 steps" {
+test "a draft of twelve rooms takes 11 steps, too few for fiendish" {
   clues = [
     width(1, 2, 8),
     area(2, 1, 6, 2, 45),

@@ -8,14 +8,16 @@ import ./shortcut { Outcome }
 // a count and not a time, so that a number gives the same riddle on every machine.
 const fiendish_tries = 1_000_000
 
-pub fn needs_every_clue(floor: Plan, made: Puzzle) -> Bool {
-  (grid, unknown) = (Grid(floor.outline()), made.answer().quantity)
-  made.clues.all(spared => not grid.can_solve(made.clues.filter(clue => clue != spared), unknown))
+pub fn needs_every_clue(floor: Plan, puzzle: Puzzle) -> Bool {
+  (grid, unknown) = (Grid(floor.outline()), puzzle.answer().quantity)
+  puzzle.clues.all(
+    spared => not grid.can_solve(puzzle.clues.filter(clue => clue != spared), unknown)
+  )
 }
 
 // Looks for a chain that's too short for the grade.
-pub fn seek_shortcut(floor: Plan, made: Puzzle) -> Outcome {
-  (grid, unknown) = (Grid(floor.outline()), made.answer().quantity)
-  max_tries: Int? = if made.grade is :fiendish { fiendish_tries } else { none }
-  grid.search(made.clues, unknown, made.grade.fewest_steps - 1, max_tries)
+pub fn seek_shortcut(floor: Plan, puzzle: Puzzle) -> Outcome {
+  (grid, unknown) = (Grid(floor.outline()), puzzle.answer().quantity)
+  max_tries: Int? = if puzzle.grade is :fiendish { fiendish_tries } else { none }
+  grid.search(puzzle.clues, unknown, puzzle.grade.fewest_steps - 1, max_tries)
 }

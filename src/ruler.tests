@@ -38,7 +38,8 @@ test "scaling the drawing misses the answer by more than a tenth" (grade: Grade,
   expect_a_ruler_to_miss(maker.make(grade, seed, draft_count: 1))
 }
 
-test "hard riddle 258, whose Kitchen once gave a miss of exactly a tenth" {
+// One way to draw this riddle misses by exactly a tenth, which rounding can make look like more.
+test "scaling hard riddle 258 misses by more than a tenth" {
   set_time_limit(120s)
   expect_a_ruler_to_miss(maker.make(:hard, 258))
 }

@@ -55,6 +55,6 @@ pub fn draft(grade: Grade, seed: Int) -> (Plan, Puzzle) {
   var rng = random.new(seed)
   loop {
     real = house.divide(grade.room_count, edit rng)
-    if setter.set(real, grade, edit rng) is some(made) { return (real, made) }
+    if setter.set(real, grade, edit rng) is some(puzzle) { return (real, puzzle) }
   }
 }

@@ -9,9 +9,9 @@ import ./chain
 import ./soundness { fits }
 
 // Whether the clues are true of the house, and the unknown is the area of one of its rooms.
-pub spec fn is_set_on(real: Plan, made: Puzzle) -> Bool {
-  (every clue in made.clues { fits(real, clue) })
-    and made.answer().quantity is :area(room)
+pub spec fn is_set_on(real: Plan, puzzle: Puzzle) -> Bool {
+  (every clue in puzzle.clues { fits(real, clue) })
+    and puzzle.answer().quantity is :area(room)
     and real.rooms.has(room)
 }
 
@@ -34,7 +34,7 @@ pub fn set(real: Plan, grade: Grade, edit rng: Rng) -> Puzzle? {
 // Gives a draft its shortest chain, which may lower its grade. Returns none if that's too short for
 // any grade.
 pub fn shorten(real: Plan, draft: Puzzle) -> Puzzle? {
-  claim if result is some(made) and is_set_on(real, draft) { is_set_on(real, made) }
+  claim if result is some(puzzle) and is_set_on(real, draft) { is_set_on(real, puzzle) }
 
   unknown = draft.answer().quantity
   steps = shortest.chain_under(draft.steps.size, real.rooms, draft.clues, unknown) else return draft
@@ -64,8 +64,8 @@ fn survey(real: Plan, edit rng: Rng) -> List<Fact> {
 
 // Erases each measurement in turn, unless the unknown can't be found without it.
 fn pare_down(search: Solver, measurements: [Fact], unknown: Quantity) -> Puzzle? {
-  claim if result is some(made) {
-    made.answer().quantity == unknown and every clue in made.clues { measurements.has(clue) }
+  claim if result is some(puzzle) {
+    puzzle.answer().quantity == unknown and every clue in puzzle.clues { measurements.has(clue) }
   }
 
   var clues = measurements.filter(fact => fact.quantity != unknown)

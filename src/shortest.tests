@@ -17,7 +17,7 @@ test "a search of every chain finds none that's shorter than the key" {
   )
 }
 
-test "medium riddle 0, whose key once took nine steps, takes eight" {
+test "the key of medium riddle 0 takes eight steps, where the quick solver takes nine" {
   made = maker.make(:medium, 0)
   expect made.puzzle.steps.map(step => step.found.value).sorted() == [7, 9, 10, 12, 14, 28, 66, 126]
   expect_the_shortest_key(made)

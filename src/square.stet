@@ -30,39 +30,39 @@ pub spec fn is_square_of(floor: Plan, drawn: Plan) -> Bool {
 }
 
 // Returns none if no square plan was found that fools a ruler.
-pub fn redraw(drawn: Plan, made: Puzzle) -> Plan? {
+pub fn redraw(drawn: Plan, puzzle: Puzzle) -> Plan? {
   claim if result is some(floor) { is_square_of(floor, drawn) }
-  claim if result is some(floor) { misleads(floor, made) }
-  claim if misleads(stretched(drawn), made) { result == stretched(drawn) }
+  claim if result is some(floor) { misleads(floor, puzzle) }
+  claim if misleads(stretched(drawn), puzzle) { result == stretched(drawn) }
 
   even = stretched(drawn)
-  if fools_ruler(even, made) { return even }
+  if fools_ruler(even, puzzle) { return even }
 
   // The stretch has undone enough of the distortion that the plan could be measured.
   // Rooms get narrower than usual only as a last resort.
-  for may_narrow in [List<Rect>(), rooms_without_depth_arrows(even, made)] {
-    found = wander(even, made, may_narrow) else continue
-    return settled(found, even, made, may_narrow)
+  for may_narrow in [List<Rect>(), rooms_without_depth_arrows(even, puzzle)] {
+    found = wander(even, puzzle, may_narrow) else continue
+    return settled(found, even, puzzle, may_narrow)
   }
 
   none
 }
 
 // Whether an arrow goes inside a room doesn't depend on where the walls stand.
-fn rooms_without_depth_arrows(floor: Plan, made: Puzzle) -> List<Rect> {
-  lengths = arrows.arrange(floor, made.clues + made.steps.map(step => step.found))
+fn rooms_without_depth_arrows(floor: Plan, puzzle: Puzzle) -> List<Rect> {
+  lengths = arrows.arrange(floor, puzzle.clues + puzzle.steps.map(step => step.found))
   depths = lengths.filter(arrow => arrow.axis is :down)
   floor.rooms.filter(room => depths.all(arrow => arrow.place != :inside(room)))
 }
 
-spec fn misleads(floor: Plan, made: Puzzle) -> Bool {
-  ruler.misleads(floor, made.clues, made.answer())
+spec fn misleads(floor: Plan, puzzle: Puzzle) -> Bool {
+  ruler.misleads(floor, puzzle.clues, puzzle.answer())
 }
 
-fn fools_ruler(floor: Plan, made: Puzzle) -> Bool {
-  claim result == misleads(floor, made)
+fn fools_ruler(floor: Plan, puzzle: Puzzle) -> Bool {
+  claim result == misleads(floor, puzzle)
 
-  ruler.is_fooled(floor, made.clues, made.answer())
+  ruler.is_fooled(floor, puzzle.clues, puzzle.answer())
 }
 
 // Whether each wall is less than half a pixel before its exact place, or at most half a pixel
@@ -105,8 +105,8 @@ spec fn keeps_outline(moved: Plan, floor: Plan) -> Bool {
 }
 
 // Moves one inner wall after another at random, ever further from `even`, until a ruler is fooled.
-fn wander(even: Plan, made: Puzzle, may_narrow: [Rect]) -> Plan? {
-  claim if result is some(found) { keeps_outline(found, even) and misleads(found, made) }
+fn wander(even: Plan, puzzle: Puzzle, may_narrow: [Rect]) -> Plan? {
+  claim if result is some(found) { keeps_outline(found, even) and misleads(found, puzzle) }
 
   // The seed is fixed, so that a number always has the same pictures.
   var rng = random.new(0), floor = even
@@ -116,7 +116,7 @@ fn wander(even: Plan, made: Puzzle, may_narrow: [Rect]) -> Plan? {
         for wall in 1..even.walls(axis).size - 1 {
           at = even.walls(axis)[wall] - reach + rng.below(2 * reach + 1)
           floor = with_wall_at(floor, axis, wall, at, may_narrow) else continue
-          if fools_ruler(floor, made) { return floor }
+          if fools_ruler(floor, puzzle) { return floor }
         }
       }
     }
@@ -126,17 +126,17 @@ fn wander(even: Plan, made: Puzzle, may_narrow: [Rect]) -> Plan? {
 }
 
 // Brings each wall back toward its place in `even`, as far as it can go with a ruler still fooled.
-fn settled(take floor: Plan, even: Plan, made: Puzzle, may_narrow: [Rect]) -> Plan {
+fn settled(take floor: Plan, even: Plan, puzzle: Puzzle, may_narrow: [Rect]) -> Plan {
   claim keeps_outline(result, old floor)
-  claim if misleads(old floor, made) { misleads(result, made) }
+  claim if misleads(old floor, puzzle) { misleads(result, puzzle) }
 
   loop {
-    floor = one_wall_nearer(floor, even, made, may_narrow) else return floor
+    floor = one_wall_nearer(floor, even, puzzle, may_narrow) else return floor
   }
 }
 
-fn one_wall_nearer(floor: Plan, even: Plan, made: Puzzle, may_narrow: [Rect]) -> Plan? {
-  claim if result is some(moved) { keeps_outline(moved, floor) and misleads(moved, made) }
+fn one_wall_nearer(floor: Plan, even: Plan, puzzle: Puzzle, may_narrow: [Rect]) -> Plan? {
+  claim if result is some(moved) { keeps_outline(moved, floor) and misleads(moved, puzzle) }
 
   for axis in Axis.all {
     for wall in 1..even.walls(axis).size - 1 {
@@ -145,7 +145,7 @@ fn one_wall_nearer(floor: Plan, even: Plan, made: Puzzle, may_narrow: [Rect]) ->
       for distance in 0..offset.abs() {
         at = home + distance * offset.sign()
         nearer = with_wall_at(floor, axis, wall, at, may_narrow) else continue
-        if fools_ruler(nearer, made) { return nearer }
+        if fools_ruler(nearer, puzzle) { return nearer }
       }
     }
   }

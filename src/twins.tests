@@ -2,7 +2,7 @@ import ./maker
 import ./plan { Span }
 import ./puzzle { Grade }
 
-test "the ticket's twins have the same pattern" {
+test "easy 1 and 3, easy 2 and 7, and medium 22 and 25 are twins" {
   (grade, first, second) = each((Grade.easy, 1, 3), (Grade.easy, 2, 7), (Grade.medium, 22, 25))
   expect pattern(maker.make(grade, u64(first))) == pattern(maker.make(grade, u64(second)))
 }
