@@ -8,10 +8,10 @@ import ./wording
 
 // What a step's diagram marks in a colour: the tinted blocks, and the lengths that have a bar.
 fn marked(card: [Shape], colours: [Colour]) -> Set<Quantity> {
-  seen = Plan(card.filter(shape => shape.is_box(1)).map(shape => shape.bounds()))
+  seen = Plan(card.filter(shape => shape.is_box(:diagram_room)).map(shape => shape.bounds()))
   var found = Set<Quantity>()
   for shape in card {
-    if shape.is_box(0) and colours.any(colour => shape.has("fill", colour.code)) {
+    if shape.is_box(:tint) and colours.any(colour => shape.has("fill", colour.code)) {
       (x, y) = (shape.bounds().x, shape.bounds().y)
       found.add(:area(Rect {
         x: between(seen, :across, x.from, x.to),
@@ -49,7 +49,7 @@ pub fn expect_step(card: [Shape], made: Riddle, at: Size) {
   expect lines.join(" ") == "{at + 1} {words.goal} {words.reason} {words.sum}"
   expect lines.last() == words.sum
   expect lines[1..].filter(line => not ends_well(line)) == []
-  expect Plan(card.filter(shape => shape.is_box(1)).map(shape => shape.bounds())).rooms
+  expect Plan(card.filter(shape => shape.is_box(:diagram_room)).map(shape => shape.bounds())).rooms
     == made.drawn.rooms
   expect marked(card, [:found, :found_tint]) == Set.of([step.found.quantity])
   expect marked(card, [:used, :used_tint, :second_tint])

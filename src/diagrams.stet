@@ -28,7 +28,7 @@ fn small_plan(made: Riddle) -> Plan {
 
 pub fn of_step(made: Riddle, step: Step) -> Html {
   small = small_plan(made)
-  var picture = drawing.block(small.place(small.outline()), :floor, 0)
+  var picture = drawing.block(small.place(small.outline()), :floor, :fill_only)
 
   // Larger blocks go underneath, so that a whole doesn't hide its parts.
   for fact in step.facts().sorted_by(fact => -facts.size_on(small, fact.quantity)) {
@@ -41,10 +41,13 @@ pub fn of_step(made: Riddle, step: Step) -> Html {
       :second_tint
     }
 
-    picture.add(drawing.block(small.place(block), tint, 0))
+    picture.add(drawing.block(small.place(block), tint, :fill_only))
   }
 
-  for room in small.rooms { picture.add(drawing.block(small.place(room), none, 1)) }
+  for room in small.rooms {
+    picture.add(drawing.block(small.place(room), none, :small_room))
+  }
+
   if step.found.quantity is :area(block) { picture.add(outline(small.place(block))) }
 
   var bars = List<Bar>()
@@ -88,6 +91,7 @@ fn place_bar(small: Plan, step: Step, axis: Axis, span: Span, others: [Bar]) -> 
   Bar { axis, span, level: if is_taken { level - 6 } else { level } }
 }
 
+// The tests know a bar by its width of 3.
 fn draw_bar(small: Plan, bar: Bar, colour: Colour) -> Html {
   (axis, walls) = (bar.axis, small.walls(bar.axis))
   ends = [walls[bar.span.from] + 1, walls[bar.span.to] - 1]

@@ -4,7 +4,10 @@ import ./viewer
 fn panel(name: Str, height: Int) -> Figure {
   size = Point { x: body.x, y: height }
   label = svg.text(Point { x: 100, y: 20 }, name, Font { size: 12 })
-  Figure { size, content: Html.join([svg.box(Point { x: 0, y: 0 }, size, :floor, 1), label]) }
+  Figure {
+    size,
+    content: Html.join([svg.box(Point { x: 0, y: 0 }, size, :floor, :small_room), label]),
+  }
 }
 
 test "a page that's filled to the brim keeps its margins and its number clear" {

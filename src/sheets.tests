@@ -113,7 +113,7 @@ test "only the unknown room is highlighted" {
 
 // The space that the rooms cover in the large plan, and then in each step's diagram.
 fn houses(sheet: Str) -> List<Rect> {
-  rooms = viewer.shapes(sheet).filter(shape => shape.is_box(2) or shape.is_box(1))
+  rooms = viewer.shapes(sheet).filter(shape => shape.is_box(:room) or shape.is_box(:diagram_room))
   rooms.group_by(room => room.groups).values().map(group => {
     seen = Plan(group.map(room => room.bounds()))
     seen.place(seen.outline())

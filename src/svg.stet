@@ -15,6 +15,15 @@ pub table Colour | code: Str {
   second_tint    | "#cfe3f7"
 }
 
+// The tests tell what a box is from its border's width alone (viewer.tests), so no two may be
+// equal.
+pub table Border | width: Int {
+  fill_only      | 0
+  small_room     | 1  // in a step's diagram
+  room           | 2
+  house          | 5
+}
+
 pub data Point { x: Int, y: Int }
 pub type Anchor = start | middle | end
 pub data Font { size: Int, colour: Colour = :ink, is_bold: Bool = false, anchor: Anchor = :middle }
@@ -39,10 +48,10 @@ pub fn line(points: [Point], colour: Colour, width: Int = 1, is_dotted: Bool = f
     """
 }
 
-pub fn box(corner: Point, size: Point, fill: Colour?, border: Int) -> Html {
+pub fn box(corner: Point, size: Point, fill: Colour?, border: Border) -> Html {
   """
     <rect x="{corner.x}" y="{corner.y}" width="{size.x}" height="{size.y}"
-      fill="{fill?.code else "none"}" stroke="{Colour.ink.code}" stroke-width="{border}"/>
+      fill="{fill?.code else "none"}" stroke="{Colour.ink.code}" stroke-width="{border.width}"/>
 
     """
 }
@@ -66,7 +75,7 @@ pub fn document(title: Str, size: Point, content: Html, millimetres: Point? = no
     <svg xmlns="http://www.w3.org/2000/svg" width="{shown.x}{unit}" height="{shown.y}{unit}"
       viewBox="0 0 {size.x} {size.y}" font-family="Helvetica, Arial, sans-serif">
     <title>{title}</title>
-    {box(Point { x: 0, y: 0 }, size, :paper, 0)}{content}</svg>
+    {box(Point { x: 0, y: 0 }, size, :paper, :fill_only)}{content}</svg>
 
     """
   page.xml()

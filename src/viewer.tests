@@ -71,8 +71,16 @@ pub fn shapes(sheet: Str) -> List<Shape> {
   found
 }
 
-pub fn Shape.is_box(self, border: Int) -> Bool {
-  @tag == "rect" and @has("stroke-width", "{border}")
+// What a box shows goes by the width of its border.
+pub table BoxKind | border: Str {
+  tint            | "0"
+  diagram_room    | "1"
+  room            | "2"
+  house           | "5"
+}
+
+pub fn Shape.is_box(self, kind: BoxKind) -> Bool {
+  @tag == "rect" and @has("stroke-width", kind.border)
 }
 
 // The shapes in the same group as this one, or in groups inside that.
@@ -123,13 +131,13 @@ pub data Mark { fact: Fact, step: Int? }
 pub data View { seen: Plan, names: List<Text>, marks: List<Mark>, asked: List<Quantity> }
 
 pub fn large_plan(page: [Shape]) -> List<Shape> {
-  (page.first_where(shape => shape.is_box(5)) else panic("no outer wall")).group(page)
+  (page.first_where(shape => shape.is_box(:house)) else panic("no outer wall")).group(page)
 }
 
 // Accounts for every word and number on the large plan.
 pub fn view(sheet: Str) -> View {
   parts = large_plan(shapes(sheet))
-  seen = Plan(parts.filter(shape => shape.is_box(2)).map(shape => shape.bounds()))
+  seen = Plan(parts.filter(shape => shape.is_box(:room)).map(shape => shape.bounds()))
   var result = View { seen, names: [], marks: [], asked: [] }
 
   // Each arrow's two heads are drawn just before its labels, and after all the rooms.
