@@ -1,57 +1,25 @@
-// Reads back the card that shows one step, on a key sheet or in a booklet.
-import ./facts { Quantity }
-import ./plan { Axis, Plan, Rect }
-import ./riddle { Riddle }
-import ./svg { Colour }
-import ./viewer { Shape, between }
-import ./wording
+// These read the cards on a key sheet, and pages.tests reads those in a booklet.
+import ./card_viewer
+import ./maker
+import ./puzzle { Grade }
+import ./sheets { key_sheet }
+import ./viewer
 
-// What a step's diagram marks in a colour: the tinted blocks, and the lengths that have a bar.
-fn marked(card: [Shape], colours: [Colour]) -> Set<Quantity> {
-  seen = Plan(card.filter(shape => shape.is_box(:diagram_room)).map(shape => shape.bounds()))
-  var found = Set<Quantity>()
-  for shape in card {
-    if shape.is_box(:tint) and colours.any(colour => shape.has("fill", colour.code)) {
-      (x, y) = (shape.bounds().x, shape.bounds().y)
-      found.add(:area(Rect {
-        x: between(seen, :across, x.from, x.to),
-        y: between(seen, :down, y.from, y.to),
-      }))
-    }
-
-    // A bar stops a pixel short of each wall.
-    if shape.has("stroke-width", "3") and colours.any(colour => shape.has("stroke", colour.code)) {
-      [(left, top), (right, bottom)] = shape.points else panic("a bar has two ends")
-      (axis, from, to) = if top == bottom {
-        (Axis.across, left, right)
-      } else {
-        (Axis.down, top, bottom)
-      }
-
-      found.add(:length(axis, between(seen, axis, from - 1, to + 1)))
-    }
-  }
-
-  found
+test "the key's cards are numbered in reading order, each with its own step's words and diagram" {
+  made = maker.make(each(Grade.all), u64(each(0..10)), draft_count: 1)
+  card_viewer.expect_key(key_sheet(made), made)
 }
 
-// In a step's words, a number goes on to a sign, a unit or a full stop, and a sign goes on to a
-// number. So a line can end on neither. A plus between two rooms is part of a name.
-fn ends_well(line: Str) -> Bool {
-  last = line.trim_suffix(" +").words().last() else panic("a line has words")
-  last.bytes.any(letter => letter.is_letter() or letter == '.')
+test "any key's cards are whole, with no line ending in a ratio or a sum" (
+  grade: Grade,
+  seed: u64,
+) {
+  set_time_limit(120s)
+  made = maker.make(grade, seed, draft_count: 1)
+  card_viewer.expect_key(key_sheet(made), made)
 }
 
-pub fn expect_step(card: [Shape], made: Riddle, at: Size) {
-  step = made.puzzle.steps[at]
-  words = wording.explain(made, step)
-  lines = viewer.words_in(card)
-  expect lines.join(" ") == "{at + 1} {words.goal} {words.reason} {words.sum}"
-  expect lines.last() == words.sum
-  expect lines[1..].filter(line => not ends_well(line)) == []
-  expect Plan(card.filter(shape => shape.is_box(:diagram_room)).map(shape => shape.bounds())).rooms
-    == made.drawn.rooms
-  expect marked(card, [:found, :found_tint]) == Set.of([step.found.quantity])
-  expect marked(card, [:used, :used_tint, :second_tint])
-    == Set.of(step.inputs.map(input => input.quantity))
+test "the keys of easy 59171 and 79 move a ratio and a length whole to the next line" {
+  (seed, line) = each((59171, "51 : 34 = 3 : 2."), (79, "10 m deep."))
+  expect viewer.words(key_sheet(maker.make(:easy, u64(seed)))).has(line)
 }

@@ -21,7 +21,7 @@ pub type Lettering = Int where usual_lettering <= it <= largest_lettering
 pub const usual_lettering = 11
 pub const largest_lettering = 16
 
-const badge_radius = 9
+pub const badge_radius = 9
 
 const name_size = 12
 const area_font = Font { size: 19 }

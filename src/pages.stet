@@ -1,10 +1,10 @@
 // Lays out a booklet's pages.
 import markup
+import ./cards
 import ./drawing { Figure }
 import ./paper { Part, body }
 import ./riddle { Riddle }
 import ./scaling
-import ./sheets
 import ./svg { Font, Point }
 import ./wording
 
@@ -106,7 +106,7 @@ fn keys(riddles: [Riddle], first_page: Int) -> Section {
     starts.push(part.page_number())
     part.add(opening)
 
-    for row in sheets.card_rows(made, body.x) {
+    for row in cards.rows(made, body.x) {
       if not part.has_space_for(row) {
         part.turn_page()
         part.add(heading(index, made, "Key, continued"))

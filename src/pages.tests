@@ -1,7 +1,8 @@
-import ./cards
+import ./card_viewer
 import ./maker
 import ./printer { Cutting }
 import ./puzzle { Grade }
+import ./sheets
 import ./viewer { Shape }
 
 // All that's on a page between one "Puzzle 3" and the next, or the footer.
@@ -49,7 +50,7 @@ fn expect_keys(riddles: [Riddle], pages: [Text], first_page: Int) -> List<Int> {
     for entry in run {
       badges = entry.shapes.filter(shape => shape.tag == "circle")
       for badge in badges.sorted_by(badge => (level(badge), badge.points[0].0)) {
-        cards.expect_step(badge.group(entry.shapes), made, step)
+        card_viewer.expect_step(badge.group(entry.shapes), made, step)
         step += 1
       }
     }

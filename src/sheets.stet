@@ -1,8 +1,7 @@
-// Lays out the pages.
+// Lays out a single riddle's two sheets: the puzzle and its key.
 import markup
-import ./diagrams
+import ./cards { gutter }
 import ./drawing { Figure }
-import ./lines
 import ./riddle { Riddle }
 import ./svg { Font, Point }
 import ./wording
@@ -11,7 +10,6 @@ const margin = 36
 const heading_height = 112
 const narrowest_page = 620
 const card_width = 540
-const gutter = 16
 
 pub fn plan_sheet(made: Riddle) -> Text {
   figure = drawing.floor_plan(made, [])
@@ -30,68 +28,14 @@ pub fn key_sheet(made: Riddle) -> Text {
   figure = drawing.floor_plan(made, steps)
   width = max(figure.size.x, 2 * card_width) + 2 * margin
   split = steps.size.ceil_div(2)
-  (left, right) = (column(made, 0, split), column(made, split, steps.size))
+  left = cards.column(made, 0, split, card_width)
+  right = cards.column(made, split, steps.size, card_width)
   content = Html.join([
     svg.moved(Point { x: width / 2 - card_width, y: 12 }, left.content),
     svg.moved(Point { x: width / 2 + gutter, y: 12 }, right.content),
   ])
   footer = Figure { size: Point { x: width, y: max(left.size.y, right.size.y) }, content }
   page(made, wording.key_heading(made), figure, footer)
-}
-
-fn column(made: Riddle, from: Size, to: Size) -> Figure {
-  var cards = List<Html>(), y = 0
-  for index in from..to {
-    next = card(made, index, card_width)
-    cards.push(svg.moved(Point { x: 0, y }, next.content))
-    y += next.size.y
-  }
-
-  Figure { size: Point { x: card_width, y }, content: Html.join(cards) }
-}
-
-// The steps in rows of two, for a page that may end after any row.
-pub fn card_rows(made: Riddle, width: Int) -> List<Figure> {
-  half = (width + gutter) / 2
-  cards = List.filled_by(made.puzzle.steps.size, index => card(made, index, half))
-  cards.chunks(2).map(pair => {
-    var row = Figure { size: Point { x: width, y: 0 }, content: "" }
-    for at, next in pair {
-      row.content.add(svg.moved(Point { x: at * half, y: 0 }, next.content))
-      row.size.y = max(row.size.y, next.size.y)
-    }
-
-    row
-  })
-}
-
-fn card(made: Riddle, index: Size, width: Int) -> Figure {
-  diagram_size = diagrams.size(made)
-
-  // Three letters take up to 19 pixels.
-  letters_per_line = (width - gutter - 22 - diagram_size.x) * 3 / 19
-  step = made.puzzle.steps[index]
-  words = wording.explain(made, step)
-  var picture =
-    svg.line([Point { x: 0, y: 0 }, Point { x: width - gutter, y: 0 }], :grey, is_dotted: true)
-  picture.add(drawing.badge(Point { x: 9, y: 20 }, index))
-  picture.add(svg.moved(Point { x: 22, y: 6 }, diagrams.of_step(made, step)))
-
-  var y = 20
-  for (paragraph, font) in [
-    (words.goal, Font { size: 12, is_bold: true, anchor: :start }),
-    (words.reason, Font { size: 12, anchor: :start }),
-    (words.sum, Font { size: 15, colour: :found, is_bold: true, anchor: :start }),
-  ] {
-    for line in lines.wrap(paragraph, letters_per_line) {
-      picture.add(svg.text(Point { x: 22 + diagram_size.x, y }, line, font))
-      y += 15
-    }
-
-    y += 4
-  }
-
-  Figure { size: Point { x: width, y: max(y, diagram_size.y + 6) }, content: picture }
 }
 
 // Puts the heading above the plan and `footer` below it, on a page that's as wide as `footer`.

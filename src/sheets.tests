@@ -1,5 +1,5 @@
 import ./arrows
-import ./cards
+import ./card_viewer
 import ./maker
 import ./plan { Axis, Plan, Rect }
 import ./puzzle { Grade }
@@ -54,32 +54,6 @@ test "values are in place on every kind of arrow" {
   }
 }
 
-fn expect_cards_in_order(made: Riddle) {
-  page = viewer.shapes(key_sheet(made))
-  on_plan = viewer.large_plan(page)
-  badges = page.filter(shape => shape.tag == "circle" and not on_plan.has(shape))
-  expect badges.size == made.puzzle.steps.size
-  expect badges.map(badge => badge.points[0]).is_sorted()
-  for at, badge in badges { cards.expect_step(badge.group(page), made, at) }
-
-  on_cards = badges.flat_map(badge => badge.group(page))
-  expect viewer.words_in(page.filter(shape => not on_plan.has(shape) and not on_cards.has(shape)))
-    == ["The Missing Room Area", wording.key_heading(made), wording.caption(made)]
-}
-
-test "the key's cards are numbered in reading order, each with its own step's words and diagram" {
-  made = maker.make(each(Grade.all), u64(each(0..10)), draft_count: 1)
-  expect_cards_in_order(made)
-}
-
-test "any key's cards are whole, with no line ending in a ratio or a sum" (
-  grade: Grade,
-  seed: u64,
-) {
-  set_time_limit(120s)
-  expect_cards_in_order(maker.make(grade, seed, draft_count: 1))
-}
-
 test "the puzzle sheet has no words but its heading, its plan and its footer" {
   made = maker.make(each(Grade.all), u64(each(0..5)), draft_count: 1)
   page = viewer.shapes(plan_sheet(made))
@@ -131,7 +105,7 @@ fn expect_square_sheets(usual: Riddle, made: Riddle) {
   expect on_key.all(house => on_key.count(other => other.overlaps(house)) == 1)
 
   expect_values_in_place(made)
-  expect_cards_in_order(made)
+  card_viewer.expect_key(key_sheet(made), made)
   viewer.expect_legible(plan_sheet(made))
   viewer.expect_legible(key_sheet(made))
 }
@@ -156,9 +130,4 @@ test "a house that's square already keeps its large plans, and only its diagrams
     == viewer.large_plan(viewer.shapes(key_sheet(usual)))
   expect houses(key_sheet(usual))[1..].map(sides) == List.filled(4, (132, 96))
   expect houses(key_sheet(made))[1..].map(sides) == List.filled(4, (132, 132))
-}
-
-test "the keys of easy 59171 and 79 move a ratio and a length whole to the next line" {
-  (seed, line) = each((59171, "51 : 34 = 3 : 2."), (79, "10 m deep."))
-  expect viewer.words(key_sheet(maker.make(:easy, u64(seed)))).has(line)
 }
