@@ -89,6 +89,6 @@ The proofs stop before a riddle becomes words and pictures, and they don't show 
 
 The answer and the key are still right, but if the grade has to be certain, use another number. One miss is known: fiendish 464352 can be solved in 14 steps with walls extended, so it's really hard. It keeps its riddle, since numbers may be in print.
 
-**Times depend on the machine, and a run can take over 10 seconds.** On one machine, an easy, medium or hard riddle typically took under a second, a fiendish one about a second and a half, and the largest booklet, of about 185 pages, took 42 seconds. The slowest riddle known is fiendish 5442, which took about 8 seconds there and 10 to 12 on another machine.
+**Times depend on the machine, and a run can take over 10 seconds.** On one machine, an easy, medium or hard riddle typically took under a second, a fiendish one about a second and a half, and the largest booklet, of about 185 pages, took 40 to 60 seconds. The slowest riddle known is fiendish 5442, which took 8 to 10 seconds there and 10 to 12 on another machine.
 
 **The folder that `--out` names may be a link,** but not one that lies inside the folder it leads to. NOTES.md lists the links that are refused, along with the program's finer rules.
